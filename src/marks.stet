@@ -1,0 +1,13 @@
+// The numbers that scores are made of. All are exact decimals.
+
+pub type Hundredths = Decimal(2)
+pub type Millionths = Decimal(6)
+
+// A score as people write it. The limit keeps the rounding in `Scale.report` within 64 bits.
+pub type Marks = Hundredths where 0 <= it <= 100_000
+pub type PositiveMarks = Hundredths where 0 < it <= 100_000
+
+// What a score on one paper is worth on another, which is usually between two of its scores.
+pub type Equivalent = Millionths where 0 <= it <= 100_000
+
+pub fn as_equivalent(score: Marks) -> Equivalent { Millionths.units(score.units * 10_000) }

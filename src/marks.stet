@@ -11,3 +11,5 @@ pub type PositiveMarks = Hundredths where 0 < it <= 100_000
 pub type Equivalent = Millionths where 0 <= it <= 100_000
 
 pub fn as_equivalent(score: Marks) -> Equivalent { Millionths.units(score.units * 10_000) }
+
+pub fn show(score: Hundredths) -> Text { score.text().without_trailing_zeros() }

@@ -1,0 +1,116 @@
+// The staff's description of an exam: its papers, the questions that they share, and its scale.
+import json { Json }
+import unicode
+import ./marks { Hundredths, Marks, PositiveMarks, show }
+import ./scale { Scale }
+
+pub type Name = Text where not it.is_blank(), "can't be blank"
+
+// A paper's raw scores run from 0 to `max`, in steps of `step`.
+pub data Paper { name: Name, max: PositiveMarks, step: PositiveMarks = 1 }
+  where max.units % step.units == 0, "max must be a whole number of steps"
+
+// A question, or a block of them, that's on each of `papers` and counts toward its total.
+pub data Question { name: Name, max: PositiveMarks, papers: List<Size> }
+
+// A reported score that matters, such as a pass mark. Scores within `margin` of it are near it.
+pub data Cutoff { name: Name, score: Marks, margin: Marks? = none }
+
+// Here and in the rest of the program, a paper is identified by its position in `papers`.
+pub data Plan {
+  papers: List<Paper>,
+  reference: Size,
+  shared: List<Question>,
+  scale: Scale,
+  cutoffs: List<Cutoff>,
+  min_support: Size,
+} where reference < papers.size
+
+pub data InvalidPlan { message: Text }
+
+// The plan as the staff write it, with names in place of positions.
+data WrittenPlan is Json {
+  papers: List<Paper>,
+  reference: Name,
+  shared: List<WrittenQuestion>,
+  scale: Scale,
+  cutoffs: List<Cutoff> = [],
+  min_support: Size = 30,
+}
+
+data WrittenQuestion { name: Name, max: PositiveMarks, papers: List<Name> }
+
+pub fn Paper.score_count(self) -> Size { @max.units / @step.units + 1 }
+
+// Returns the raw score that's this many steps above zero.
+pub fn Paper.score(self, steps: Size) -> Marks { @step * steps }
+
+// Vietnamese keyboards can encode one accented letter in two ways, so names are compared by key.
+pub fn find_paper(papers: [Paper], name: Str) -> Size? {
+  key = unicode.name_key(name)
+  papers.find_where(paper => unicode.name_key(paper.name) == key)
+}
+
+pub fn Question.is_on(self, paper: Size) -> Bool { @papers.has(paper) }
+
+// Returns what the questions that are on both papers are worth.
+pub fn Plan.shared_marks(self, a: Size, b: Size) -> Hundredths {
+  @shared.sum(question => if question.is_on(a) and question.is_on(b) { question.max } else { 0 })
+}
+
+pub fn Plan.read(source: [u8]) -> Plan {
+  written = json.decode_strict<WrittenPlan>(source) catch e { fail InvalidPlan { message: "{e}" } }
+  check_distinct("papers", written.papers.map(paper => paper.name))
+  check_distinct("cutoffs", written.cutoffs.map(cutoff => cutoff.name))
+
+  var columns: List<Name> = ["paper", "total"]
+  for question in written.shared { columns.push(question.name) }
+  check_distinct("columns of scores", columns)
+
+  plan = Plan {
+    papers: written.papers,
+    reference: position_of(written.papers, written.reference),
+    shared: written.shared.map(question => resolve(question, written.papers)),
+    scale: written.scale,
+    cutoffs: written.cutoffs,
+    min_support: written.min_support,
+  }
+
+  plan.check_marks()
+  plan
+}
+
+fn resolve(question: WrittenQuestion, papers: [Paper]) -> Question {
+  check_distinct("papers of question \"{question.name}\"", question.papers)
+  positions = question.papers.map(name => position_of(papers, name))
+  Question { name: question.name, max: question.max, papers: positions }
+}
+
+fn position_of(papers: [Paper], name: Str) -> Size {
+  find_paper(papers, name) else fail InvalidPlan { message: "no paper is named \"{name}\"" }
+}
+
+fn check_distinct(things: Str, names: [Name]) {
+  var seen = Set<Text>()
+  for name in names {
+    if not seen.add(unicode.name_key(name)) {
+      fail InvalidPlan { message: "two {things} are named \"{name}\"" }
+    }
+  }
+}
+
+fn Plan.check_marks(self) {
+  for at, paper in @papers {
+    if @shared_marks(at, at) > paper.max {
+      fail InvalidPlan {
+        message: "the shared questions of \"{paper.name}\" exceed its {show(paper.max)} marks",
+      }
+    }
+  }
+
+  for cutoff in @cutoffs {
+    if not @scale.min <= cutoff.score <= @scale.max {
+      fail InvalidPlan { message: "cutoff \"{cutoff.name}\" is outside the scale" }
+    }
+  }
+}

@@ -1,0 +1,50 @@
+const sample = """
+  \{
+    "reference": "Đợt 2",
+    "scale": \{"min": 0, "max": 10, "step": 0.25},
+    "cutoffs": [\{"name": "Đạt", "score": 5}],
+    "papers": [\{"name": "Đợt 1", "max": 40}, \{"name": "Đợt 2", "max": 20, "step": 0.5}],
+    "shared": [\{"name": "C1", "max": 8, "papers": ["Đợt 1", "Đợt 2"]}]
+  }
+  """
+
+// Returns why the sample is refused once `before` is changed to `after`.
+fn refusal(before: Str, after: Str) -> Text {
+  _ = Plan.read(sample.replace(before, after)) catch e { return e.message }
+  "accepted"
+}
+
+test "a plan is read, with its defaults" {
+  plan = Plan.read(sample)
+  expect plan.reference == 1 and plan.min_support == 30
+  expect plan.shared == [Question { name: "C1", max: 8, papers: [0, 1] }]
+  expect plan.papers.map(paper => paper.score_count()) == [41, 41]
+  expect plan.papers[1].score(3) == 1.5
+  expect plan.shared_marks(0, 1) == 8
+}
+
+test "a name matches however its accents were typed, but not without them" {
+  papers = Plan.read(sample).papers
+  expect find_paper(papers, " đo\u{31b}\u{323}t 2") == 1
+  expect find_paper(papers, "Dot 2") is none
+}
+
+test "names must be known and distinct" {
+  expect refusal(`"reference": "Đợt 2"`, `"reference": "X"`) == `no paper is named "X"`
+  expect refusal(`["Đợt 1",`, `["X",`) == `no paper is named "X"`
+  expect refusal(`["Đợt 1",`, `["Đợt 2",`) == `two papers of question "C1" are named "Đợt 2"`
+  expect refusal(`"name": "Đợt 2"`, `"name": "ĐỢT 1"`) == `two papers are named "ĐỢT 1"`
+  expect refusal("C1", "Total") == `two columns of scores are named "Total"`
+  expect refusal("C1", " ") == `"shared[0].name": can't be blank`
+}
+
+test "marks must make sense together" {
+  expect refusal(`"max": 8`, `"max": 21`) == `the shared questions of "Đợt 2" exceed its 20 marks`
+  expect refusal(`"score": 5`, `"score": 11`) == `cutoff "Đạt" is outside the scale`
+  expect refusal("0.25", "0.3") == `"scale": max must be a whole number of steps above min`
+  expect refusal(`"min": 0`, `"min": 10`) == `"scale": min must be below max`
+  expect refusal("0.5", "3") == `"papers[1]": max must be a whole number of steps`
+  expect refusal("0.25", each("0", "-1", "0.125", "1e30")).starts_with(`"scale.step": `)
+}
+
+test "a misspelled setting isn't ignored" { expect refusal("cutoffs", "cutofs").contains("cutofs") }

@@ -1,0 +1,20 @@
+// Builds the plans and groups that several modules' tests use.
+import ./plan { Paper, Plan, Question }
+import ./scale { Scale }
+
+// Papers A to D have ten marks each, and A is the reference. Questions Q1, Q2 and so on are worth
+// two marks each, and are on the papers that `sharing` lists.
+pub fn four_papers(sharing: [List<Size>]) -> Plan {
+  Plan {
+    papers: ["A", "B", "C", "D"].map(name => Paper { name, max: 10 }),
+    reference: 0,
+    shared: List.filled_by(sharing.size, at => Question {
+      name: "Q{at + 1}",
+      max: 2,
+      papers: sharing[at],
+    }),
+    scale: Scale { min: 0, max: 10, step: 0.25 },
+    cutoffs: [],
+    min_support: 30,
+  }
+}

@@ -1,6 +1,8 @@
 // Builds the plans and groups that several modules' tests use.
+import ./marks { Marks, PositiveMarks }
 import ./plan { Paper, Plan, Question }
 import ./scale { Scale }
+import ./scores { Group, Tally }
 
 // Papers A to D have ten marks each, and A is the reference. Questions Q1, Q2 and so on are worth
 // two marks each, and are on the papers that `sharing` lists.
@@ -16,5 +18,17 @@ pub fn four_papers(sharing: [List<Size>]) -> Plan {
     scale: Scale { min: 0, max: 10, step: 0.25 },
     cutoffs: [],
     min_support: 30,
+  }
+}
+
+// Each row has a total, a score on the shared questions, and how many candidates had them.
+pub fn group(
+  out_of: PositiveMarks,
+  rows: [(Marks, Marks, Size)],
+  step: PositiveMarks = 1,
+) -> Group {
+  Group {
+    paper: Paper { name: "P", max: out_of, step },
+    tallies: rows.map(((total, shared, candidates)) => Tally { total, shared, candidates }),
   }
 }

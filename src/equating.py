@@ -4,14 +4,22 @@ Every method first estimates how both groups together would have scored on each 
 matches those two results. See Kolen and Brennan, Test Equating, Scaling, and Linking, chapters 4
 and 5.
 """
+from bisect import bisect_right
+from collections import Counter
 from decimal import Decimal
 from fractions import Fraction
-from math import sqrt
+from itertools import accumulate
+from math import floor, lcm, sqrt
 from statistics import fmean
 
 from stet import Method
 
 PLACES = 6  # of an Equivalent, in marks.stet
+HALF = Fraction(1, 2)
+
+# Every raw score gets this share of the candidates on top of its own. That's too little to move a
+# rank, but it gives each rank exactly one score, even where nobody scored.
+TRACE = Fraction(1, 10**15)
 
 
 class Moments:
@@ -58,8 +66,77 @@ def match_moments(link):
     return lambda score: target_mean + slope * (score - source_mean)
 
 
-def raw_scores(paper):
-    return [steps * Fraction(paper.step) for steps in range(int(paper.max / paper.step) + 1)]
+def shared_bands(link):
+    """Maps each shared score to the nearest one that both groups have, or the lower of two."""
+    source = {tally.shared for tally in link.source.tallies}
+    target = {tally.shared for tally in link.target.tallies}
+    common = sorted(source & target)
+
+    def nearest(score):
+        above = bisect_right(common, score)
+        return min(common[max(above - 1, 0):above + 1], key=lambda band: abs(band - score))
+
+    return {score: nearest(score) for score in source | target}
+
+
+def band_sizes(tallies, bands):
+    sizes = Counter()
+    for tally in tallies:
+        sizes[bands[tally.shared]] += tally.candidates
+    return sizes
+
+
+def balanced_shares(group, everyone, bands):
+    """Estimates the share of everyone who'd get each raw score, by frequency estimation.
+
+    The group's candidates in each band stand in for everyone in that band.
+    """
+    own = band_sizes(group.tallies, bands)
+
+    # With one denominator the sums are of integers, which is much quicker than adding fractions.
+    denominator = lcm(*own.values())
+    weight = {band: everyone[band] * denominator // size for band, size in own.items()}
+    counts = [0] * score_count(group.paper)
+    for tally in group.tallies:
+        counts[int(tally.total / group.paper.step)] += tally.candidates * weight[bands[tally.shared]]
+    whole = sum(counts)
+    return [Fraction(count, whole) for count in counts]
+
+
+class Distribution:
+    """Percentile ranks from 0 to 1, with each score's candidates spread over half a step each way."""
+
+    def __init__(self, paper, shares):
+        self.step = Fraction(paper.step)
+        whole = 1 + len(shares) * TRACE
+        self.shares = [(share + TRACE) / whole for share in shares]
+        self.below = list(accumulate(self.shares[:-1], initial=0))
+
+    def rank(self, score):
+        position = score / self.step + HALF
+        at = floor(position)
+        if at < 0:
+            return 0
+        if at >= len(self.shares):
+            return 1
+        return self.below[at] + (position - at) * self.shares[at]
+
+    def score(self, rank):
+        at = bisect_right(self.below, rank) - 1
+        return (at - HALF + (rank - self.below[at]) / self.shares[at]) * self.step
+
+
+def match_ranks(link):
+    """Returns the function that takes a score to the target's score of the same percentile rank."""
+    bands = shared_bands(link)
+    everyone = band_sizes([*link.source.tallies, *link.target.tallies], bands)
+    source = Distribution(link.source.paper, balanced_shares(link.source, everyone, bands))
+    target = Distribution(link.target.paper, balanced_shares(link.target, everyone, bands))
+    return lambda score: target.score(source.rank(score))
+
+
+def score_count(paper):
+    return int(paper.max / paper.step) + 1
 
 
 def as_equivalent(score, paper):
@@ -69,11 +146,13 @@ def as_equivalent(score, paper):
 
 
 def follow(chain):
+    paper = chain[0].source.paper
+    scores = [steps * Fraction(paper.step) for steps in range(score_count(paper))]
+
     # Each link gets the last one's scores unrounded and unbounded, so errors don't build up.
-    scores = raw_scores(chain[0].source.paper)
     stages = []
     for link in chain:
-        convert = match_moments(link)
+        convert = match_ranks(link) if link.method == Method.percentile else match_moments(link)
         scores = [convert(score) for score in scores]
         stages.append([as_equivalent(score, link.target.paper) for score in scores])
     return stages

@@ -1,3 +1,4 @@
+import ./marks { Hundredths, Marks }
 import ./samples { group }
 
 fn convert(method: Method, source: Group, target: Group) -> List<Equivalent> {
@@ -42,4 +43,94 @@ test "a score isn't cut off in the middle of a chain" {
   there = Link { method: :mean, source: hard, target: easy }
   back = Link { method: :mean, source: easy, target: hard }
   expect Equating.follow([there, back]) == [[2, 3, 4, 4, 4], [0, 1, 2, 3, 4]]
+}
+
+test "percentile ranks are matched as in a table worked by hand" {
+  // The ranks on the source are 10, 35, 60, 80 and 95. The target has 10, 30, 50, 80 and 100
+  // percent of its candidates at or below each score.
+  source = group(4, [(0, 0, 2), (1, 0, 3), (2, 0, 2), (3, 0, 2), (4, 0, 1)])
+  target = group(4, [(0, 0, 1), (1, 0, 2), (2, 0, 2), (3, 0, 3), (4, 0, 2)])
+  expect convert(:percentile, source, target) == [0.5, 1.75, 2.833333, 3.5, 4]
+}
+
+test "a candidate whose shared score the other group lacks still counts" {
+  // The last joins the band at 1, so the source's ranks are 25, 62.5 and 87.5.
+  source = group(4, [(1, 0, 2), (2, 1, 1), (3, 2, 1)])
+  target = group(4, [(1, 0, 2), (3, 1, 2)])
+  expect convert(:percentile, source, target) == [0, 1, 2.75, 3.25, 4]
+}
+
+test "a score beyond a paper's range ranks first or last in the next link" {
+  wide = group(4, [(0, 0, 1), (4, 1, 1)])
+  stretch = Link { method: :linear, source: group(4, [(1, 0, 1), (3, 1, 1)]), target: wide }
+  same = Link { method: :percentile, source: wide, target: wide }
+  expect Equating.follow([stretch, same])[1] == [0, 0, 2, 4, 4]
+}
+
+// The rest compares Python with the textbook's definitions, worked out one candidate at a time.
+type SharedMarks = Int where 0 <= it <= 2
+type OtherMarks = Int where 0 <= it <= 6
+data Person { shared: SharedMarks, other: OtherMarks }
+
+fn Person.total(self) -> Int { @shared + @other }
+
+// The definitions only apply where both groups have every shared score.
+fn completed(people: [Person]) -> List<Person> {
+  List.filled_by(3, shared => Person { shared, other: 3 }) + people
+}
+
+fn as_group(people: [Person]) -> Group {
+  rows: List<(Marks, Marks, Size)> =
+    people.map(p => (Hundredths(p.total()), Hundredths(p.shared), 1))
+  group(8, rows)
+}
+
+fn average(people: [Person], value: fn(Person) -> F64) -> F64 {
+  people.sum(person => value(person)) / F64(people.size)
+}
+
+fn model_rank(score: F64, own: [Person], everyone: [Person]) -> F64 {
+  average(everyone, person => {
+    alike = own.filter(other => other.shared == person.shared)
+    average(alike, other => (score - F64(other.total()) + 0.5).clamp(0.0, 1.0))
+  })
+}
+
+// Tucker's mean and spread, as the variance that the shared score explains plus what's left.
+fn model_moments(own: [Person], everyone: [Person]) -> (F64, F64) {
+  total = average(own, p => F64(p.total()))
+  shared = average(own, p => F64(p.shared))
+  slope = (average(own, p => F64(p.total() * p.shared)) - total * shared)
+    / average(own, p => (F64(p.shared) - shared).powi(2))
+  base = total - slope * shared
+  mean = average(everyone, p => base + slope * F64(p.shared))
+  explained = average(everyone, p => (base + slope * F64(p.shared) - mean).powi(2))
+  left = average(own, p => (base + slope * F64(p.shared) - F64(p.total())).powi(2))
+  (mean, (explained + left).sqrt())
+}
+
+test "a score and its equivalent have the same balanced rank" (a: List<Person>, b: List<Person>) {
+  (source, target) = (completed(a), completed(b))
+  everyone = source + target
+  for raw, equivalent in convert(:percentile, as_group(source), as_group(target)) {
+    wanted = model_rank(F64(raw), source, everyone)
+      .clamp(model_rank(0.0, target, everyone), model_rank(8.0, target, everyone))
+    expect (model_rank(F64(equivalent), target, everyone) - wanted).abs() < 0.000001
+  }
+}
+
+test "means and spreads are matched by Tucker's method" (
+  a: List<Person>,
+  b: List<Person>,
+  is_linear: Bool,
+) {
+  (source, target) = (completed(a), completed(b))
+  (source_mean, source_spread) = model_moments(source, source + target)
+  (target_mean, target_spread) = model_moments(target, source + target)
+  slope = if is_linear { target_spread / source_spread } else { 1.0 }
+  method: Method = if is_linear { :linear } else { :mean }
+  for raw, equivalent in convert(method, as_group(source), as_group(target)) {
+    wanted = (target_mean + slope * (F64(raw) - source_mean)).clamp(0.0, 8.0)
+    expect (F64(equivalent) - wanted).abs() < 0.000001
+  }
 }

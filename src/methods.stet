@@ -1,3 +1,3 @@
 // The ways to link two papers, from the simplest up.
 
-pub type Method = mean | linear
+pub type Method = mean | linear | percentile

@@ -145,6 +145,12 @@ def as_equivalent(score, paper):
     return Decimal(round(bounded * 10**PLACES)).scaleb(-PLACES)
 
 
+def correlation(group):
+    moments = Moments(group.tallies)
+    spreads = sqrt(moments.total_variance * moments.shared_variance)
+    return round(Decimal(moments.covariance / spreads if spreads else 0), 2)
+
+
 def follow(chain):
     paper = chain[0].source.paper
     scores = [steps * Fraction(paper.step) for steps in range(score_count(paper))]

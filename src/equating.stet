@@ -1,13 +1,16 @@
 // The statistics, which equating.py works out. Nothing is proved about its answers.
 import glue
 import ./marks { Equivalent }
-import ./methods { Method }
+import ./methods { Correlation, Method }
 import ./scores { Group }
 
 // Converts scores from one paper to another that shares questions with it.
 pub data Link { method: Method, source: Group, target: Group }
 
 pub port Equating {
+  // Between the group's totals and shared scores. It's zero if either is the same for everyone.
+  correlation(group: Group) readonly -> Correlation fails glue.LibraryError
+
   // Carries each raw score of the first link's source along the chain. The result has a list for
   // each link, of what those scores are worth on its target.
   follow(chain: [Link]) readonly -> List<List<Equivalent>> fails glue.LibraryError

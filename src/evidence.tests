@@ -1,0 +1,32 @@
+import ./methods { Method, choose }
+import ./samples { group }
+
+fn ample() -> Group { group(10, [(2, 0, 500), (8, 2, 500)]) }
+
+test "each figure is that of the weaker side" {
+  small = group(30, [(2, 0, 3), (8, 0, 1), (2, 1, 1), (8, 1, 3)])
+  expected = Evidence { candidates: 8, shared: 6, correlation: 0.5, overlap: 50 }
+  expect measure(small, ample(), 2) == expected and measure(ample(), small, 2) == expected
+  expect Method.linear.shortfalls(expected) == [:few_candidates, :few_shared_marks]
+}
+
+test "the method gets simpler as the group shrinks" {
+  (size, method) = each((1000, "percentile"), (999, "linear"), (100, "linear"), (99, "mean"))
+  shrunk = group(10, [(2, 0, 50), (8, 2, size - 50)])
+  expect choose(measure(shrunk, ample(), 2)).name == method
+}
+
+test "groups with no shared score in common aren't matched by rank" {
+  apart = group(10, [(2, 0.5, 500), (8, 1.5, 500)])
+  expect Method.percentile.shortfalls(measure(apart, ample(), 2)) == [:little_overlap]
+}
+
+test "a large group whose scores don't vary, or vary backward, gets the mean method" {
+  (odd, correlation) = each(
+    (group(10, [(5, 0, 700), (5, 2, 600)]), "0.00"),
+    (group(10, [(2, 0.1, 700), (8, 0.1, 600)]), "0.00"),
+    (group(10, [(8, 0, 700), (2, 2, 600)]), "-1.00"),
+  )
+  measured = measure(odd, ample(), 2)
+  expect measured.correlation.text() == correlation and choose(measured) == :mean
+}

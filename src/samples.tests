@@ -1,8 +1,8 @@
-// Builds the plans and groups that several modules' tests use.
+// Builds the plans and scores that several modules' tests use.
 import ./marks { Marks, PositiveMarks }
 import ./plan { Paper, Plan, Question }
 import ./scale { Scale }
-import ./scores { Group, Tally }
+import ./scores { Candidate, Group, Scores, Tally }
 
 // Papers A to D have ten marks each, and A is the reference. Questions Q1, Q2 and so on are worth
 // two marks each, and are on the papers that `sharing` lists.
@@ -31,4 +31,16 @@ pub fn group(
     paper: Paper { name: "P", max: out_of, step },
     tallies: rows.map(((total, shared, candidates)) => Tally { total, shared, candidates }),
   }
+}
+
+// Each row has a paper, a total, and how many candidates had it. They all got one mark on each of
+// their shared questions, so the groups are alike.
+pub fn like_groups(exam: Plan, rows: [(Size, Size, Size)]) -> Scores {
+  var made = Scores.new(exam)
+  for (paper, total, count) in rows {
+    answers: List<Marks> = exam.shared.map(question => if question.is_on(paper) { 1 } else { 0 })
+    for _ in 0..count { made.add(Candidate { paper, total, answers }) }
+  }
+
+  made
 }

@@ -1,0 +1,61 @@
+import ./marks { Hundredths, Marks }
+import ./samples { four_papers, like_groups }
+import ./scores { Candidate }
+
+fn reported(entry: Linked?) -> List<Marks> { entry?.conversion.reported else panic("it's linked") }
+
+test "the differences along a chain add up, and a paper off the chain gets no table" {
+  exam = four_papers([[0, 1], [1, 2]])
+  entries = link_all(exam, like_groups(exam, [(0, 6, 1), (1, 5, 1), (2, 3, 1), (3, 6, 1)]))
+  expect reported(entries[0]) == [0, 1, 2, 3, 4, 5, 6, 7, 8, 9, 10]
+  expect reported(entries[1]) == [1, 2, 3, 4, 5, 6, 7, 8, 9, 10, 10]
+  expect reported(entries[2]) == [3, 4, 5, 6, 7, 8, 9, 10, 10, 10, 10]
+  expect entries[3] is none
+}
+
+test "a paper that nobody sat is refused" {
+  exam = four_papers([[0, 1]])
+  expect link_all(exam, like_groups(exam, [(0, 6, 1)])) fails LinkingError.no_candidates("B")
+}
+
+test "a wrong answer from Python makes no table" {
+  answers: List<List<List<Equivalent>>> = [
+    [],
+    [[0, 1, 2]],
+    [[0, 1, 2, 3, 5, 4, 6, 7, 8, 9, 10]],
+    [[0, 1, 2, 3, 4, 5, 6, 7, 8, 9, 11]],
+  ]
+  Equating.follow.answer_next(answers[each(0..4)])
+  exam = four_papers([[0, 1]])
+  sat = like_groups(exam, [(0, 6, 1), (1, 5, 1), (2, 3, 1), (3, 6, 1)])
+  expect link_all(exam, sat) fails LinkingError.wrong_answer("B")
+}
+
+table Crowd | size: Size {
+  one       | 1
+  hundred   | 100
+  thousand  | 1000
+}
+
+type PaperNumber = Int where 0 <= it < 4
+type Answer = Int where 0 <= it <= 2
+type OtherMarks = Int where 0 <= it <= 4
+data Batch { paper: PaperNumber, answers: [Answer; 3], other: OtherMarks, crowd: Crowd }
+
+test "however lumpy the scores are, every connected paper gets a table" (batches: List<Batch>) {
+  exam = four_papers([[0, 1], [1, 2], [0, 2, 3]])
+  var sat = like_groups(exam, [(0, 5, 1), (1, 5, 1), (2, 5, 1), (3, 5, 1)])
+  for batch in batches {
+    won = List.filled_by(3, at => if exam.shared[at].is_on(batch.paper) {
+      batch.answers[at]
+    } else {
+      0
+    })
+
+    answers: List<Marks> = won.map(answer => Hundredths(answer))
+    candidate = Candidate { paper: batch.paper, total: won.sum() + batch.other, answers }
+    for _ in 0..batch.crowd.size { sat.add(candidate) }
+  }
+
+  expect link_all(exam, sat).all(entry => entry is not none)
+}

@@ -1,12 +1,13 @@
 // equate PLAN SCORES... --out FILE
 //
-// Reads the files, and saves the tables. No other module touches a file.
+// Reads the files, saves the tables and prints a report. No other module touches a file.
 import cli
 import glue
 import io
 import system
 import ./linking
 import ./plan { Plan }
+import ./report
 import ./score_file
 import ./scores { Scores }
 import ./tables { Results }
@@ -72,6 +73,7 @@ fn run(options: Options) -> u8 {
   exam = read_plan(options.plan)
   results = build_tables(exam, read_scores(exam, options.scores))
   io.save_or_print(out, add => add(tables.to_csv(exam, results.tables)))
+  io.write_stdout(report.write(exam, results))
   if results.unlinked.is_empty() { return 0 }
   complain(exit_unlinked, "{results.unlinked.size.with_noun("paper")} couldn't be linked")
 }

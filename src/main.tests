@@ -61,12 +61,39 @@ test "the tables are saved, whatever the order of the files" with scenarios {
   })
 }
 
+const full_report = """
+  A: the reference
+
+  B -> A
+    Linked to A by the mean method.
+    Evidence: 2 candidates, 25% of marks shared, correlation 1.00, overlap 100%.
+    The linear method would need 100 candidates on each paper.
+
+  These scores are near a cutoff, and are supported by fewer than 2 candidates:
+  cutoff   paper  raw  reported  support
+  Đạt (5)  A        1       2.5        1
+  Đạt (5)  B        0       2.5        1
+
+  """
+
+test "the report explains each method, and lists the thin scores" with scenarios {
+  with_exam(() => {
+    expect run_command("plan a b --out out") == CommandResult { stdout: full_report }
+    write_file("plan", plan_json.replace(`"min_support": 2`, `"min_support": 1`))
+    expect run_command("plan a b --out out").stdout
+      .ends_with("No score near a cutoff is supported by fewer than 1 candidate.\n")
+    write_file("plan", plan_json.replace(`{"name": "Đạt", "score": 5}`, ""))
+    expect run_command("plan a b --out out").stdout.ends_with("no cutoffs to check.\n")
+  })
+}
+
 test "a paper with no shared question is left out, and the exit code says so" with scenarios {
   with_exam(() => {
     write_file("plan", plan_json.replace(`["A", "B"]`, `["A"]`))
     write_file("b", "paper,total\nB,1\n")
     ran = run_command("plan a b --out out")
     expect ran.exit_code == 3 and ran.stderr == "equate: 1 paper couldn't be linked\n"
+    expect ran.stdout.contains("B: NOT LINKED.")
     expect read_file("out") == table_of_a
   })
 }

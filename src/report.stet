@@ -1,0 +1,80 @@
+// What the staff read before they publish: how each paper was linked, and what to look at.
+import printf
+import unicode
+import ./chains { Hop }
+import ./marks { show }
+import ./methods { Method, Shortfall }
+import ./plan { Plan }
+import ./tables { Results, Table }
+
+pub fn write(plan: Plan, results: Results) -> Text {
+  var sections = results.tables.map(table => describe_table(plan, table))
+  for paper in results.unlinked {
+    sections.push(
+      line("{paper.name}: NOT LINKED. No chain of shared questions leads to the reference.")
+    )
+  }
+
+  sections.push(describe_thin_scores(plan, results.tables))
+  sections.join("\n")
+}
+
+fn line(text: Str) -> Text { printf.replace_control_chars(text) + "\n" }
+
+// Only the first hop is described, since the rest are under their own papers.
+fn describe_table(plan: Plan, table: Table) -> Text {
+  first = table.chain.first() else return line("{table.paper.name}: the reference")
+  route = table.chain.map(hop => plan.papers[hop.target].name).join(" -> ")
+  line("{table.paper.name} -> {route}") + describe_hop(plan, first)
+}
+
+fn describe_hop(plan: Plan, hop: Hop) -> Text {
+  evidence = hop.evidence
+  figures = [
+    evidence.candidates.with_noun("candidate"),
+    "{evidence.shared}% of marks shared",
+    "correlation {evidence.correlation}",
+    "overlap {evidence.overlap}%",
+  ]
+
+  var text = line("  Linked to {plan.papers[hop.target].name} by the {hop.method().name} method.")
+  text += line("  Evidence: {figures.join(", ")}.")
+  if Method.all.get(Int(hop.method()) + 1) is some(richer) {
+    needs = richer.shortfalls(evidence).map(shortfall => describe_need(richer, shortfall))
+    text += line("  The {richer.name} method would need {needs.join(" and ")}.")
+  }
+
+  text
+}
+
+fn describe_need(method: Method, shortfall: Shortfall) -> Text {
+  match shortfall {
+    :few_candidates => "{method.candidates.with_commas()} candidates on each paper"
+    :few_shared_marks => "{method.shared}% of marks shared"
+    :weak_correlation => "a correlation of {method.correlation}"
+    :little_overlap => "an overlap of {method.overlap}%"
+  }
+}
+
+fn describe_thin_scores(plan: Plan, tables: [Table]) -> Text {
+  if plan.cutoffs.is_empty() { return line("The plan has no cutoffs to check.") }
+
+  var cells: List<List<Text>> = [["cutoff", "paper", "raw", "reported", "support"]]
+  for position, cutoff in plan.cutoffs {
+    title = "{cutoff.name} ({show(cutoff.score)})"
+    for table in tables {
+      for row in table.rows {
+        if not row.thin_near.has(position) { continue }
+        cells.push([title, table.paper.name, show(row.raw), show(row.reported), "{row.support}"])
+      }
+    }
+  }
+
+  fewer = "fewer than {plan.min_support.with_noun("candidate")}"
+  if cells.size == 1 {
+    return line("No score near a cutoff is supported by {fewer}.")
+  }
+
+  line("These scores are near a cutoff, and are supported by {fewer}:")
+    + unicode.format_table(cells, [:left, :left, :right, :right, :right])
+}

@@ -6,7 +6,7 @@ fn routes(pairs: [(Size, Size, Size)]) -> List<Text> {
   exam = samples.four_papers(pairs.map(((a, b, _)) => [a, b]))
   var hops = List<Hop>()
   for (a, b, candidates) in pairs {
-    evidence = Evidence { candidates, shared: 20, correlation: 0.8, overlap: 100 }
+    evidence = Evidence { candidates, shared: 20, correlation: 0.8, overlap: 100, gap: 0 }
     hops.push(Hop { source: a, target: b, evidence })
     hops.push(Hop { source: b, target: a, evidence })
   }

@@ -151,6 +151,12 @@ def correlation(group):
     return round(Decimal(moments.covariance / spreads if spreads else 0), 2)
 
 
+def gap(a, b):
+    distance = abs(Moments(a.tallies).shared_mean - Moments(b.tallies).shared_mean)
+    spread = sqrt(Moments([*a.tallies, *b.tallies]).shared_variance)
+    return round(Decimal(distance / spread if spread else 0), 2)
+
+
 def follow(chain):
     paper = chain[0].source.paper
     scores = [steps * Fraction(paper.step) for steps in range(score_count(paper))]

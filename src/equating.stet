@@ -1,6 +1,6 @@
 // The statistics, which equating.py works out. Nothing is proved about its answers.
 import glue
-import ./marks { Equivalent }
+import ./marks { Equivalent, Hundredths }
 import ./methods { Correlation, Method }
 import ./scores { Group }
 
@@ -10,6 +10,9 @@ pub data Link { method: Method, source: Group, target: Group }
 pub port Equating {
   // Between the group's totals and shared scores. It's zero if either is the same for everyone.
   correlation(group: Group) readonly -> Correlation fails glue.LibraryError
+
+  // How far apart the groups' mean shared scores are, in standard deviations of both together.
+  gap(a: Group, b: Group) readonly -> Hundredths fails glue.LibraryError
 
   // Carries each raw score of the first link's source along the chain. The result has a list for
   // each link, of what those scores are worth on its target.

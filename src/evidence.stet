@@ -13,6 +13,7 @@ pub fn measure(a: Group, b: Group, shared_marks: Marks) -> Evidence {
     shared: 100 * shared_marks.units / max(a.paper.max, b.paper.max).units,
     correlation: min(Equating.correlation(a), Equating.correlation(b)),
     overlap: min(overlap(a, b), overlap(b, a)),
+    gap: Equating.gap(a, b),
   }
 }
 

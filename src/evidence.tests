@@ -5,9 +5,14 @@ fn ample() -> Group { group(10, [(2, 0, 500), (8, 2, 500)]) }
 
 test "each figure is that of the weaker side" {
   small = group(30, [(2, 0, 3), (8, 0, 1), (2, 1, 1), (8, 1, 3)])
-  expected = Evidence { candidates: 8, shared: 6, correlation: 0.5, overlap: 50 }
+  expected = Evidence { candidates: 8, shared: 6, correlation: 0.5, overlap: 50, gap: 0.5 }
   expect measure(small, ample(), 2) == expected and measure(ample(), small, 2) == expected
   expect Method.linear.shortfalls(expected) == [:few_candidates, :few_shared_marks]
+}
+
+test "groups are unlike when their shared scores are over a quarter of a deviation apart" {
+  expect not measure(group(10, [(2, 0, 380), (8, 2, 620)]), ample(), 2).has_unlike_groups()
+  expect measure(group(10, [(2, 0, 370), (8, 2, 630)]), ample(), 2).has_unlike_groups()
 }
 
 test "the method gets simpler as the group shrinks" {

@@ -87,6 +87,14 @@ test "the report explains each method, and lists the thin scores" with scenarios
   })
 }
 
+test "the report warns of groups that are far apart" with scenarios {
+  with_exam(() => {
+    write_file("b", "paper,total,Q\nB,1,1\nB,2,1\n")
+    expect run_command("plan a b --out out").stdout
+      .contains("Caution: the groups are 1.15 standard")
+  })
+}
+
 test "a paper with no shared question is left out, and the exit code says so" with scenarios {
   with_exam(() => {
     write_file("plan", plan_json.replace(`["A", "B"]`, `["A"]`))

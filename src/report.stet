@@ -44,6 +44,13 @@ fn describe_hop(plan: Plan, hop: Hop) -> Text {
     text += line("  The {richer.name} method would need {needs.join(" and ")}.")
   }
 
+  if evidence.has_unlike_groups() {
+    text += line(
+      "  Caution: the groups are {evidence.gap} standard deviations apart on the shared questions,"
+    )
+    text += line("  so the stronger group's scores may come out too low beside the weaker group's.")
+  }
+
   text
 }
 

@@ -8,6 +8,11 @@
 - Do the shared questions count toward a paper's total? I assume that they do.
 - Should no marks always report as the bottom of the scale, and full marks as the top? I assume not,
   so full marks on an easier paper may report as less than the top.
+- Is it enough to warn when groups differ a lot? Shared questions show only part of a gap in ability,
+  so the stronger group still loses a little. In test/national_exam.py, an error of about 1.15 out
+  of 10 shrinks to 0.17, and not to zero. The report warns above 0.25 standard deviations.
+- Is there evidence too thin for any table? I assume not: one candidate and one shared question get
+  the mean method, and the report shows how little it rests on.
 
 ## Rules that must always hold
 1. A higher raw score never converts to a lower reported score.
@@ -18,3 +23,24 @@
    shared questions can show it.
 6. A method is never used on less evidence than it needs.
 7. A thinly supported score near a cutoff is always pointed out.
+
+## Other rules
+- A paper is converted through one neighbor, and then along that neighbor's own chain. It takes the
+  chain whose simplest method is richest, then the shortest, then the one whose first link has the
+  larger share of marks, and then more candidates. The order of the plan's papers breaks a tie.
+- A link balances both of its groups to the two together, so the larger group counts for more.
+- For percentile ranks, a shared score that only one group has is pooled with the nearest that both
+  have. The distributions aren't smoothed.
+- The mean method stretches scores by the ratio of the papers' full marks.
+- An equivalent beyond the reference's range becomes the nearer end. It's rounded to six places, and
+  then to the scale, where a tie goes up.
+- The reference's own scores can be thin too.
+- Marks run from 0 to 100,000, with at most two decimals. In a CSV, 1.200 is refused, since it may
+  mean 1200.
+- Names match whatever their case, the spaces around them or the encoding of their accents.
+- One bad row refuses the whole run. That includes a blank for a question that was on the paper, and
+  a total that's impossible with its shared scores. Wholly blank rows are skipped.
+- A column that isn't in the plan, a paper with no candidates, a file that's given twice and an
+  output that's also an input are refused.
+- The tables begin with a byte-order mark, for Excel. A name that a spreadsheet could run as a
+  formula gets a ' before it.

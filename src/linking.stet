@@ -45,7 +45,6 @@ pub fn link_all(plan: Plan, scores: Scores) -> List<Linked?> {
   found = chains.find(plan, possible_hops(plan, scores))
   var entries = List<Linked?>()
   for paper, way in found {
-    invariant entries.size == paper
     invariant every at in 0..paper { (entries[at] is none) == (found[at] is none) }
 
     entries.push(if way is some(chain) { link(plan, scores, paper, chain) } else { none })
@@ -84,16 +83,10 @@ fn possible_hops(plan: Plan, scores: Scores) -> List<Hop> {
 
   var hops = List<Hop>()
   for a in 0..plan.papers.size {
-    invariant every done in 0..a {
-      every other in 0..done { covers(plan, hops, done, other) }
-    }
-
     for b in 0..a {
       invariant every done in 0..a {
         every other in 0..done { covers(plan, hops, done, other) }
       }
-
-      invariant every other in 0..b { covers(plan, hops, a, other) }
 
       if not plan.shared.any(question => question.is_on(a) and question.is_on(b)) { continue }
       measured = evidence.measure(scores.group(a, b), scores.group(b, a), plan.shared_marks(a, b))

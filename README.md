@@ -23,7 +23,7 @@ That saves the tables for a made-up exam, and prints this report:
 
     Thi bù -> Đợt 2 -> Đợt 1
       Linked to Đợt 2 by the mean method.
-      Evidence: 50 candidates, 25% of marks shared, correlation 0.74, overlap 96%.
+      Evidence: 50 candidates, 25% of marks shared, correlation 0.73, overlap 96%.
       The linear method would need 100 candidates on each paper.
 
     These scores are near a cutoff, and are supported by fewer than 15 candidates:
@@ -103,6 +103,7 @@ Each link uses the first method whose needs both papers meet.
 
 Correlation is between totals and shared scores. Overlap is the share of candidates whose shared
 score somebody on the other paper also got. The report shows the lower of the two papers' figures.
+Each is rounded down, so a correlation of 0.696 is shown as 0.69 and doesn't pass for 0.70.
 
 ## What's proved
 

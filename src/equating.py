@@ -9,7 +9,7 @@ from collections import Counter
 from decimal import Decimal
 from fractions import Fraction
 from itertools import accumulate
-from math import floor, lcm, sqrt
+from math import floor, isqrt, lcm, sqrt
 from statistics import fmean
 
 from stet import Method
@@ -145,10 +145,37 @@ def as_equivalent(score, paper):
     return Decimal(round(bounded * 10**PLACES)).scaleb(-PLACES)
 
 
+class ExactMoments:
+    """Like Moments, but in hundredths of a mark and exact.
+
+    Evidence is compared with thresholds, where a float could turn 0.70 into 0.6999.
+    """
+
+    def __init__(self, tallies):
+        rows = [(int(100 * tally.total), int(100 * tally.shared), tally.candidates) for tally in tallies]
+        size = sum(n for _, _, n in rows)
+        total_mean = Fraction(sum(x * n for x, _, n in rows), size)
+        self.shared_mean = Fraction(sum(v * n for _, v, n in rows), size)
+        self.total_variance = Fraction(sum(x * x * n for x, _, n in rows), size) - total_mean**2
+        self.shared_variance = Fraction(sum(v * v * n for _, v, n in rows), size) - self.shared_mean**2
+        self.covariance = Fraction(sum(x * v * n for x, v, n in rows), size) - total_mean * self.shared_mean
+
+
+def root_rounded_down(square):
+    """Returns a fraction's square root, to two places."""
+    return Decimal(isqrt(floor(square * 100**2))).scaleb(-2)
+
+
+def root_rounded_up(square):
+    root = root_rounded_down(square)
+    return root if Fraction(root) ** 2 == square else root + Decimal("0.01")
+
+
 def correlation(group):
-    moments = Moments(group.tallies)
-    spreads = sqrt(moments.total_variance * moments.shared_variance)
-    return round(Decimal(moments.covariance / spreads if spreads else 0), 2)
+    moments = ExactMoments(group.tallies)
+    variances = moments.total_variance * moments.shared_variance
+    square = moments.covariance**2 / variances if variances else 0
+    return root_rounded_down(square) if moments.covariance >= 0 else -root_rounded_up(square)
 
 
 def gap(a, b):

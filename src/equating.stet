@@ -9,6 +9,7 @@ pub data Link { method: Method, source: Group, target: Group }
 
 pub port Equating {
   // Between the group's totals and shared scores. It's zero if either is the same for everyone.
+  // It's rounded down, so that 0.696 doesn't pass for 0.70.
   correlation(group: Group) readonly -> Correlation fails glue.LibraryError
 
   // How far apart the groups' mean shared scores are, in standard deviations of both together.

@@ -134,3 +134,21 @@ test "means and spreads are matched by Tucker's method" (
     expect (F64(equivalent) - wanted).abs() < 0.000001
   }
 }
+
+// The covariance, times twice the square of the number of people. Over pairs, it needs no division.
+fn scatter(people: [Person], x: fn(Person) -> Int, y: fn(Person) -> Int) -> Int {
+  people.sum(a => people.sum(b => (x(a) - x(b)) * (y(a) - y(b))))
+}
+
+// Keeps the order of numbers, so that square roots can be compared exactly.
+fn signed_square(n: Int) -> i128 { i128(n) * i128(n.abs()) }
+
+test "a correlation is the exact one, rounded down" (drawn: List<Person>) {
+  people = completed(drawn)
+  together = scatter(people, p => p.total(), p => p.shared)
+  apart = i128(scatter(people, p => p.total(), p => p.total()))
+    * i128(scatter(people, p => p.shared, p => p.shared))
+  found = Equating.correlation(as_group(people)).units
+  expect signed_square(found) * apart <= signed_square(100 * together)
+  expect signed_square(100 * together) < signed_square(found + 1) * apart
+}

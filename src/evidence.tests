@@ -35,3 +35,27 @@ test "a large group whose scores don't vary, or vary backward, gets the mean met
   measured = measure(odd, ample(), 2)
   expect measured.correlation.text() == correlation and choose(measured) == :mean
 }
+
+// Of each 1,000 who got a shared score, `agreeing` have the total that goes with it and the rest
+// have the other. The correlation is exactly (agreeing - 500) / 500.
+fn correlated(agreeing: Size) -> Group {
+  others = 1000 - agreeing
+  group(10, [(2, 0, agreeing), (8, 0, others), (2, 2, others), (8, 2, agreeing)])
+}
+
+test "a correlation just below a method's need doesn't pass for it, and one right at it does" {
+  (agreeing, correlation, method) = each(
+    (850, "0.70", "percentile"),
+    (849, "0.69", "linear"),
+    (750, "0.50", "linear"),
+    (749, "0.49", "mean"),
+    (499, "-0.01", "mean"),
+  )
+  measured = measure(correlated(agreeing), ample(), 2)
+  expect measured.correlation.text() == correlation and choose(measured).name == method
+}
+
+test "two papers with a correlation of 0.696 get the linear method" {
+  both = group(10, [(2, 0, 424), (8, 0, 76), (2, 2, 76), (8, 2, 424)])
+  expect choose(measure(both, both, 2)) == :linear
+}

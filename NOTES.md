@@ -34,6 +34,7 @@
 - The mean method stretches scores by the ratio of the papers' full marks.
 - An equivalent beyond the reference's range becomes the nearer end. It's rounded to six places, and
   then to the scale, where a tie goes up.
+- The gap between two groups is rounded up to a hundredth of a standard deviation.
 - The reference's own scores can be thin too.
 - Marks run from 0 to 100,000, with at most two decimals. In a CSV, 1.200 is refused, since it may
   mean 1200.

@@ -179,9 +179,9 @@ def correlation(group):
 
 
 def gap(a, b):
-    distance = abs(Moments(a.tallies).shared_mean - Moments(b.tallies).shared_mean)
-    spread = sqrt(Moments([*a.tallies, *b.tallies]).shared_variance)
-    return round(Decimal(distance / spread if spread else 0), 2)
+    distance = ExactMoments(a.tallies).shared_mean - ExactMoments(b.tallies).shared_mean
+    variance = ExactMoments([*a.tallies, *b.tallies]).shared_variance
+    return root_rounded_up(distance**2 / variance if variance else 0)
 
 
 def follow(chain):

@@ -5,7 +5,7 @@ fn ample() -> Group { group(10, [(2, 0, 500), (8, 2, 500)]) }
 
 test "each figure is that of the weaker side" {
   small = group(30, [(2, 0, 3), (8, 0, 1), (2, 1, 1), (8, 1, 3)])
-  expected = Evidence { candidates: 8, shared: 6, correlation: 0.5, overlap: 50, gap: 0.5 }
+  expected = Evidence { candidates: 8, shared: 6, correlation: 0.5, overlap: 50, gap: 0.51 }
   expect measure(small, ample(), 2) == expected and measure(ample(), small, 2) == expected
   expect Method.linear.shortfalls(expected) == [:few_candidates, :few_shared_marks]
 }
@@ -58,4 +58,13 @@ test "a correlation just below a method's need doesn't pass for it, and one righ
 test "two papers with a correlation of 0.696 get the linear method" {
   both = group(10, [(2, 0, 424), (8, 0, 76), (2, 2, 76), (8, 2, 424)])
   expect choose(measure(both, both, 2)) == :linear
+}
+
+test "a gap just over a quarter of a deviation isn't rounded away" {
+  // The gap is 0.252.
+  expect measure(group(10, [(2, 0, 375), (8, 2, 625)]), ample(), 2).has_unlike_groups()
+
+  // It's exactly 0.25.
+  (weak, strong) = (group(10, [(2, 0, 9), (8, 2, 7)]), group(10, [(2, 0, 7), (8, 2, 9)]))
+  expect not measure(weak, strong, 2).has_unlike_groups()
 }

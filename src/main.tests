@@ -91,7 +91,7 @@ test "the report warns of groups that are far apart" with scenarios {
   with_exam(() => {
     write_file("b", "paper,total,Q\nB,1,1\nB,2,1\n")
     expect run_command("plan a b --out out").stdout
-      .contains("Caution: the groups are 1.15 standard")
+      .contains("Caution: the groups are 1.16 standard")
   })
 }
 

@@ -26,8 +26,36 @@ pub spec fn is_chain(plan: Plan, paper: Size, hops: [Hop]) -> Bool {
   }
 }
 
+// How rich the simplest method of these hops is, from 0 to 2.
+spec fn richness(hops: [Hop]) -> Int {
+  if any hop in hops { hop.method() is :mean } { return 0 }
+  if any hop in hops { hop.method() is :linear } { return 1 }
+  2
+}
+
+// A richer chain is better than another whatever their first hops, and so is a shorter one as rich.
+spec fn outranks(a: [Hop], b: [Hop]) -> Bool {
+  richness(a) > richness(b) or (richness(a) == richness(b) and a.size < b.size)
+}
+
+spec fn is_better(a: [Hop], b: [Hop]) -> Bool {
+  if outranks(a, b) { return true }
+  if outranks(b, a) or a.size == 0 { return false }
+  (ours, theirs) = (a[0].evidence, b[0].evidence)
+  ours.shared > theirs.shared
+    or (ours.shared == theirs.shared and ours.candidates > theirs.candidates)
+}
+
+// The hop's source would get a better chain by taking it.
+spec fn is_missed(chains: [Chain?], hop: Hop) -> Bool {
+  hop.source < chains.size
+    and hop.target < chains.size
+    and chains[hop.source] is some(taken)
+    and chains[hop.target] is some(rest)
+    and is_better([hop] + rest, taken)
+}
+
 // Returns each paper's chain, which is empty for the reference and none for a paper that has none.
-// Every chain continues along its next paper's own chain, so their tables agree with each other.
 pub fn find(plan: Plan, hops: [Hop]) -> List<Chain?> {
   proved require every hop in hops { have_common_question(plan, hop.source, hop.target) }
   require hops.all(hop => hop.source < plan.papers.size and hop.target < plan.papers.size)
@@ -43,9 +71,39 @@ pub fn find(plan: Plan, hops: [Hop]) -> List<Chain?> {
     if result[hop.target] is not none { result[hop.source] is not none }
   }
 
+  // Chains are made of the given hops, and so keep their evidence.
+  claim every found in result {
+    if found is some(chain) {
+      every hop in chain { hops.has(hop) }
+    }
+  }
+
+  // Every chain continues along its next paper's own chain, so their tables agree with each other.
+  claim every found in result {
+    if found is some(chain) and chain.size > 0 {
+      result[chain[0].target] is some(rest) and chain == [chain[0]] + rest
+    }
+  }
+
+  // No paper would have a better chain through another of its neighbors.
+  claim every hop in hops { not is_missed(result, hop) }
+
   var chains: List<Chain?> = List.filled(plan.papers.size, none)
   chains[plan.reference] = List<Hop>()
   loop {
+    invariant every hop in hops { not is_missed(chains, hop) }
+
+    // As in Dijkstra's algorithm, no chain that's still on offer outranks one that was taken.
+    invariant every hop in hops {
+      every found in chains {
+        if chains[hop.source] is none
+            and chains[hop.target] is some(rest)
+            and found is some(taken) {
+          not outranks([hop] + rest, taken)
+        }
+      }
+    }
+
     open = hops.filter(hop => chains[hop.source] is none and chains[hop.target] is not none)
     best = open.max_by(hop => preference(extended(chains, hop))) else return chains
     chains[best.source] = extended(chains, best)
@@ -53,6 +111,8 @@ pub fn find(plan: Plan, hops: [Hop]) -> List<Chain?> {
 }
 
 fn extended(chains: [Chain?], hop: Hop) -> Chain {
+  claim chains[hop.target] is some(rest) and result == [hop] + rest
+
   var chain: Chain = [hop]
   chain.extend(chains[hop.target] else panic("the hop leads to a linked paper"))
   chain
@@ -60,6 +120,8 @@ fn extended(chains: [Chain?], hop: Hop) -> Chain {
 
 // A chain is only as good as its simplest method, and each further hop adds error.
 fn preference(chain: [Hop]) -> (Int, Int, Int, Int) {
+  claim result.0 == richness(chain)
+
   simplest = chain.map(hop => Int(hop.method())).min() else panic("the chain has a hop")
   (simplest, -chain.size, chain[0].evidence.shared, chain[0].evidence.candidates)
 }

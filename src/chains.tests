@@ -1,12 +1,15 @@
+import ./methods { Percent }
 import ./samples
 
 // Each pair has two papers that share a question, and the size of its smaller group. Returns the
-// papers on each one's chain, as in "CBA", or "-" if it has none.
-fn routes(pairs: [(Size, Size, Size)]) -> List<Text> {
+// papers on each one's chain, as in "CBA", or "-" if it has none. The last pair shares
+// `last_share` of its marks, and the others 20%.
+fn routes(pairs: [(Size, Size, Size)], last_share: Percent = 20) -> List<Text> {
   exam = samples.four_papers(pairs.map(((a, b, _)) => [a, b]))
   var hops = List<Hop>()
-  for (a, b, candidates) in pairs {
-    evidence = Evidence { candidates, shared: 20, correlation: 0.8, overlap: 100, gap: 0 }
+  for at, (a, b, candidates) in pairs {
+    shared = if at == pairs.size - 1 { last_share } else { 20 }
+    evidence = Evidence { candidates, shared, correlation: 0.8, overlap: 100, gap: 0 }
     hops.push(Hop { source: a, target: b, evidence })
     hops.push(Hop { source: b, target: a, evidence })
   }
@@ -34,4 +37,14 @@ test "a direct link is used, unless a longer chain allows a richer method throug
 
 test "of two like chains, the one with more candidates is used" {
   expect routes([(0, 1, 500), (0, 2, 500), (1, 3, 200), (2, 3, 300)])[3] == "DCA"
+}
+
+test "a larger share of marks on the first link counts for more than its candidates" {
+  expect routes([(0, 1, 500), (0, 2, 500), (1, 3, 300), (2, 3, 200)], last_share: 21)[3] == "DCA"
+  expect routes([(0, 1, 500), (0, 2, 500), (1, 3, 200), (2, 3, 300)], last_share: 19)[3] == "DBA"
+}
+
+test "a larger share of marks doesn't make up for a longer chain or a simpler method" {
+  expect routes([(0, 1, 500), (0, 2, 200), (1, 2, 500)], last_share: 90)[2] == "CA"
+  expect routes([(0, 1, 500), (0, 2, 500), (1, 3, 100), (2, 3, 99)], last_share: 90)[3] == "DBA"
 }

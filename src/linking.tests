@@ -13,6 +13,13 @@ test "the differences along a chain add up, and a paper off the chain gets no ta
   expect entries[3] is none
 }
 
+test "a tie between chains goes to the earlier paper, whatever the order of the questions" {
+  sharing: List<List<Size>> = [[0, 1], [0, 3], [1, 2], [3, 2]]
+  exam = four_papers(each(sharing, sharing.reversed()))
+  entries = link_all(exam, like_groups(exam, [(0, 5, 1), (1, 5, 1), (2, 5, 1), (3, 5, 1)]))
+  expect entries[2]?.chain[0].target == 1
+}
+
 test "a paper that nobody sat is refused" {
   exam = four_papers([[0, 1]])
   expect link_all(exam, like_groups(exam, [(0, 6, 1)])) fails LinkingError.no_candidates("B")

@@ -1,12 +1,47 @@
 // Measures how much two groups can tell us about the link between their papers.
 import ./equating { Equating }
 import ./marks { Marks }
-import ./methods { Evidence, Percent }
+import ./methods { Correlation, Evidence, Percent }
 import ./scores { Group }
 
-// Percentages are rounded down, so that 19.9% doesn't pass for 20%.
+pub spec fn head_count(group: Group) -> Int { group.tallies.sum(tally => tally.candidates) }
+
+// How many of the group have a shared score that somebody in the other has too.
+spec fn matched_count(group: Group, other: Group) -> Int {
+  group.tallies.sum(tally => if other.tallies.any(theirs => theirs.shared == tally.shared) {
+    tally.candidates
+  } else {
+    0
+  })
+}
+
+// Rounds down, so that 19.9% doesn't pass for 20%.
+spec fn percent(part: Int, whole: Int) -> Int {
+  if whole > 0 { 100 * part / whole } else { 0 }
+}
+
+// The figures that don't come from Python are each the lower of the two groups'.
+pub spec fn describes(evidence: Evidence, a: Group, b: Group, shared_units: Int) -> Bool {
+  evidence.candidates == min(head_count(a), head_count(b))
+    and evidence.shared
+      == min(percent(shared_units, a.paper.max.units), percent(shared_units, b.paper.max.units))
+    and evidence.overlap == min(
+      percent(matched_count(a, b), head_count(a)),
+      percent(matched_count(b, a), head_count(b)),
+    )
+}
+
+// Python has given this group at least that correlation.
+pub spec fn is_correlated(group: Group, least: Correlation) -> Bool {
+  any Equating.correlation(asked) returned found { asked == group and found >= least }
+}
+
 pub fn measure(a: Group, b: Group, shared_marks: Marks) -> Evidence {
   require a.size() > 0, b.size() > 0
+  claim if succeeds { describes(result, a, b, shared_marks.units) }
+  claim if succeeds {
+    is_correlated(a, result.correlation) and is_correlated(b, result.correlation)
+  }
 
   Evidence {
     candidates: min(a.size(), b.size()),
@@ -18,6 +53,8 @@ pub fn measure(a: Group, b: Group, shared_marks: Marks) -> Evidence {
 }
 
 fn overlap(group: Group, other: Group) -> Percent {
+  claim result == percent(matched_count(group, other), head_count(group))
+
   seen = Set.of(other.tallies.map(tally => tally.shared))
   matched = group.tallies.sum(tally => if seen.has(tally.shared) { tally.candidates } else { 0 })
   100 * matched / group.size()

@@ -2,8 +2,9 @@
 import ./chains { Chain, Hop, have_common_question, is_chain }
 import ./conversion { Conversion }
 import ./equating { Equating, Link }
-import ./evidence
+import ./evidence { describes, is_correlated }
 import ./marks { Equivalent, as_equivalent }
+import ./methods { choose }
 import ./plan { Plan }
 import ./scores { Scores }
 
@@ -25,7 +26,7 @@ pub fn link_all(plan: Plan, scores: Scores) -> List<Linked?> {
 
   claim if succeeds {
     every paper, entry in result {
-      if entry is some(linked) { is_sound(plan, paper, linked) }
+      if entry is some(linked) { is_sound(plan, scores, paper, linked) }
     }
   }
 
@@ -46,6 +47,9 @@ pub fn link_all(plan: Plan, scores: Scores) -> List<Linked?> {
   var entries = List<Linked?>()
   for paper, way in found {
     invariant every at in 0..paper { (entries[at] is none) == (found[at] is none) }
+    invariant every at, entry in entries {
+      if entry is some(linked) { is_sound(plan, scores, at, linked) }
+    }
 
     entries.push(if way is some(chain) { link(plan, scores, paper, chain) } else { none })
   }
@@ -53,11 +57,62 @@ pub fn link_all(plan: Plan, scores: Scores) -> List<Linked?> {
   entries
 }
 
-// The paper has a real chain, and a table on the plan's scale with one row for each raw score.
-pub spec fn is_sound(plan: Plan, paper: Size, linked: Linked) -> Bool {
+// The paper has a real chain, and a table that reports what its scores are worth at the end of it.
+pub spec fn is_sound(plan: Plan, scores: Scores, paper: Size, linked: Linked) -> Bool {
   is_chain(plan, paper, linked.chain)
-    and linked.conversion.scale == plan.scale
-    and linked.conversion.reported.size == plan.papers[paper].score_count()
+    and (every hop in linked.chain { is_measured(plan, scores, hop) })
+    and are_stages(plan, paper, linked.chain, linked.stages)
+    and came_from_python(scores, linked.chain, linked.stages)
+    and reports_last_stage(plan, linked)
+}
+
+// The hop's evidence is that of the candidates who sat its two papers.
+pub spec fn is_measured(plan: Plan, scores: Scores, hop: Hop) -> Bool {
+  source = scores.group(hop.source, hop.target)
+  target = scores.group(hop.target, hop.source)
+  describes(hop.evidence, source, target, plan.shared_units(hop.source, hop.target))
+    and is_correlated(source, hop.evidence.correlation)
+    and is_correlated(target, hop.evidence.correlation)
+}
+
+// There's a stage for each paper of the chain, and the first has all of the paper's raw scores.
+pub spec fn are_stages(plan: Plan, paper: Size, chain: [Hop], stages: [Stage]) -> Bool {
+  own = plan.papers[paper]
+  stages.size == chain.size + 1
+    and stages[0].paper == paper
+    and (every step, hop in chain { stages[step + 1].paper == hop.target })
+    and (every stage in stages { stage.equivalents.size == own.max.units / own.step.units + 1 })
+    and every steps, raw in stages[0].equivalents { raw.units == steps * own.step.units * 10_000 }
+}
+
+// The later stages are Python's answer when it was asked to follow this very chain.
+pub spec fn came_from_python(scores: Scores, chain: [Hop], stages: [Stage]) -> Bool {
+  chain.size == 0
+    or any Equating.follow(links) returned answer {
+      links.size == chain.size
+        and answer.size == chain.size
+        and stages.size == chain.size + 1
+        and every step, hop in chain {
+          asks_for(links[step], scores, hop) and stages[step + 1].equivalents == answer[step]
+        }
+    }
+}
+
+// The link has the hop's groups, the right way round, and the method that its evidence allows.
+spec fn asks_for(request: Link, scores: Scores, hop: Hop) -> Bool {
+  request.method == choose(hop.evidence)
+    and request.source == scores.group(hop.source, hop.target)
+    and request.target == scores.group(hop.target, hop.source)
+}
+
+pub spec fn reports_last_stage(plan: Plan, linked: Linked) -> Bool {
+  last = linked.stages.last() else return false
+  out_of = plan.papers[plan.reference].max
+  linked.conversion.scale == plan.scale
+    and linked.conversion.reported.size == last.equivalents.size
+    and every at, score in last.equivalents {
+      plan.scale.is_nearest(linked.conversion.reported[at], score, out_of)
+    }
 }
 
 // If the two papers have a question in common, there's a hop each way between them.
@@ -72,7 +127,9 @@ spec fn covers(plan: Plan, hops: [Hop], a: Size, b: Size) -> Bool {
 
 fn possible_hops(plan: Plan, scores: Scores) -> List<Hop> {
   claim if succeeds {
-    every hop in result { have_common_question(plan, hop.source, hop.target) }
+    every hop in result {
+      have_common_question(plan, hop.source, hop.target) and is_measured(plan, scores, hop)
+    }
   }
 
   claim if succeeds {
@@ -83,13 +140,19 @@ fn possible_hops(plan: Plan, scores: Scores) -> List<Hop> {
 
   var hops = List<Hop>()
   for a in 0..plan.papers.size {
+    invariant every hop in hops { is_measured(plan, scores, hop) }
+
     for b in 0..a {
       invariant every done in 0..a {
         every other in 0..done { covers(plan, hops, done, other) }
       }
 
+      invariant every hop in hops { is_measured(plan, scores, hop) }
+
       if not plan.shared.any(question => question.is_on(a) and question.is_on(b)) { continue }
       measured = evidence.measure(scores.group(a, b), scores.group(b, a), plan.shared_marks(a, b))
+      prove is_measured(plan, scores, Hop { source: a, target: b, evidence: measured })
+      prove is_measured(plan, scores, Hop { source: b, target: a, evidence: measured })
       hops.push(Hop { source: a, target: b, evidence: measured })
       hops.push(Hop { source: b, target: a, evidence: measured })
     }
@@ -99,8 +162,12 @@ fn possible_hops(plan: Plan, scores: Scores) -> List<Hop> {
 }
 
 fn link(plan: Plan, scores: Scores, at: Size, chain: Chain) -> Linked {
-  proved require is_chain(plan, at, chain)
-  claim if succeeds { is_sound(plan, at, result) }
+  claim if succeeds {
+    result.chain == chain
+      and are_stages(plan, at, chain, result.stages)
+      and came_from_python(scores, chain, result.stages)
+      and reports_last_stage(plan, result)
+  }
 
   paper = plan.papers[at]
   raw = List.filled_by(paper.score_count(), steps => as_equivalent(paper.score(steps)))

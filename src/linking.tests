@@ -1,5 +1,5 @@
 import ./marks { Hundredths, Marks }
-import ./samples { four_papers, like_groups }
+import ./samples { four_papers, like_groups, scored }
 import ./scores { Candidate }
 
 fn reported(entry: Linked?) -> List<Marks> { entry?.conversion.reported else panic("it's linked") }
@@ -11,6 +11,26 @@ test "the differences along a chain add up, and a paper off the chain gets no ta
   expect reported(entries[1]) == [1, 2, 3, 4, 5, 6, 7, 8, 9, 10, 10]
   expect reported(entries[2]) == [3, 4, 5, 6, 7, 8, 9, 10, 10, 10, 10]
   expect entries[3] is none
+}
+
+test "a table is made by the method that the evidence allows" {
+  // A's totals are 2 and 8, and B's are 4 and 6, which each method converts differently.
+  cases: List<(Size, List<Marks>)> = [
+    (49, [0, 1, 2, 3, 4, 5, 6, 7, 8, 9, 10]),
+    (50, [0, 0, 0, 0, 2, 5, 8, 10, 10, 10, 10]),
+    (500, [0, 1, 1.5, 1.5, 2, 5, 8, 8.5, 8.5, 9, 10]),
+  ]
+  (half, expected) = cases[each(0..3)]
+  exam = four_papers([[0, 1]])
+  sat = scored(exam, [
+    (0, 2, 0, half),
+    (0, 8, 2, half),
+    (1, 4, 0, half),
+    (1, 6, 2, half),
+    (2, 0, 0, 1),
+    (3, 0, 0, 1),
+  ])
+  expect reported(link_all(exam, sat)[1]) == expected
 }
 
 test "a tie between chains goes to the earlier paper, whatever the order of the questions" {

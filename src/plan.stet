@@ -53,8 +53,16 @@ pub fn find_paper(papers: [Paper], name: Str) -> Size? {
 
 pub fn Question.is_on(self, paper: Size) -> Bool { @papers.has(paper) }
 
-// Returns what the questions that are on both papers are worth.
+// What the questions that are on both papers are worth, in hundredths of a mark.
+pub spec fn Plan.shared_units(self, a: Size, b: Size) -> Int {
+  @shared.sum(question => {
+    if question.papers.has(a) and question.papers.has(b) { question.max.units } else { 0 }
+  })
+}
+
 pub fn Plan.shared_marks(self, a: Size, b: Size) -> Hundredths {
+  claim result.units == @shared_units(a, b) and result.units == @shared_units(b, a)
+
   @shared.sum(question => if question.is_on(a) and question.is_on(b) { question.max } else { 0 })
 }
 

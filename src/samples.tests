@@ -33,14 +33,21 @@ pub fn group(
   }
 }
 
-// Each row has a paper, a total, and how many candidates had it. They all got one mark on each of
-// their shared questions, so the groups are alike.
-pub fn like_groups(exam: Plan, rows: [(Size, Size, Size)]) -> Scores {
+// Each row has a paper, a total, the marks on each of that paper's shared questions, and how many
+// candidates had them.
+pub fn scored(exam: Plan, rows: [(Size, Size, Marks, Size)]) -> Scores {
   var made = Scores.new(exam)
-  for (paper, total, count) in rows {
-    answers: List<Marks> = exam.shared.map(question => if question.is_on(paper) { 1 } else { 0 })
+  for (paper, total, won, count) in rows {
+    answers: List<Marks> = exam.shared.map(question => if question.is_on(paper) { won } else { 0 })
     for _ in 0..count { made.add(Candidate { paper, total, answers }) }
   }
 
   made
+}
+
+// Each row has a paper, a total, and how many candidates had it. They all got one mark on each of
+// their shared questions, so the groups are alike.
+pub fn like_groups(exam: Plan, rows: [(Size, Size, Size)]) -> Scores {
+  one: Marks = 1
+  scored(exam, rows.map(((paper, total, count)) => (paper, total, one, count)))
 }

@@ -12,16 +12,19 @@ pub spec fn Scale.permits(self, score: Marks) -> Bool {
   @min <= score <= @max and (score.units - @min.units) % @step.units == 0
 }
 
+// The error is at most half a step. Both sides are multiplied by `whole`, to stay exact.
+pub spec fn Scale.is_nearest(self, reported: Marks, score: Equivalent, out_of: Marks) -> Bool {
+  whole = out_of.units * 10_000
+  exact = @min.units * whole + score.units * (@max.units - @min.units)
+  -@step.units * whole < 2 * (reported.units * whole - exact) <= @step.units * whole
+}
+
 // Spreads the reference paper's marks evenly over the scale, and returns the permitted score that's
 // nearest to `score`. A tie goes to the candidate.
 pub fn Scale.report(self, score: Equivalent, out_of: PositiveMarks) -> Marks {
   require score <= as_equivalent(out_of)
   claim @permits(result)
-
-  // The error is at most half a step. Both sides are multiplied by `whole`, to stay exact.
-  spec whole = out_of.units * 10_000
-  spec exact = @min.units * whole + score.units * (@max.units - @min.units)
-  claim -@step.units * whole < 2 * (result.units * whole - exact) <= @step.units * whole
+  claim @is_nearest(result, score, out_of)
 
   full = as_equivalent(out_of).units
   steps = (@max.units - @min.units) / @step.units

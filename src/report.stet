@@ -10,9 +10,8 @@ import ./tables { Results, Table }
 pub fn write(plan: Plan, results: Results) -> Text {
   var sections = results.tables.map(table => describe_table(plan, table))
   for paper in results.unlinked {
-    sections.push(
-      line("{paper.name}: NOT LINKED. No chain of shared questions leads to the reference.")
-    )
+    name = plan.papers[paper].name
+    sections.push(line("{name}: NOT LINKED. No chain of shared questions leads to the reference."))
   }
 
   sections.push(describe_thin_scores(plan, results.tables))
@@ -23,9 +22,10 @@ fn line(text: Str) -> Text { printf.replace_control_chars(text) + "\n" }
 
 // Only the first hop is described, since the rest are under their own papers.
 fn describe_table(plan: Plan, table: Table) -> Text {
-  first = table.chain.first() else return line("{table.paper.name}: the reference")
+  name = plan.papers[table.paper].name
+  first = table.chain.first() else return line("{name}: the reference")
   route = table.chain.map(hop => plan.papers[hop.target].name).join(" -> ")
-  line("{table.paper.name} -> {route}") + describe_hop(plan, first)
+  line("{name} -> {route}") + describe_hop(plan, first)
 }
 
 fn describe_hop(plan: Plan, hop: Hop) -> Text {
@@ -70,9 +70,10 @@ fn describe_thin_scores(plan: Plan, tables: [Table]) -> Text {
   for position, cutoff in plan.cutoffs {
     title = "{cutoff.name} ({show(cutoff.score)})"
     for table in tables {
+      name = plan.papers[table.paper].name
       for row in table.rows {
         if not row.thin_near.has(position) { continue }
-        cells.push([title, table.paper.name, show(row.raw), show(row.reported), "{row.support}"])
+        cells.push([title, name, show(row.raw), show(row.reported), "{row.support}"])
       }
     }
   }

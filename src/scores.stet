@@ -49,6 +49,8 @@ pub fn Scores.add(edit self, candidate: Candidate) {
   }
 }
 
+pub spec fn Scores.has_paper(self, paper: Size) -> Bool { paper < @sittings.size }
+
 // Returns how many candidates had each of the paper's raw scores.
 pub fn Scores.by_total(self, paper: Size) -> [Size] { @sittings[paper].by_total }
 

@@ -21,7 +21,12 @@ spec fn support_on(plan: Plan, scores: Scores, stage: Stage, raw: Int) -> Int {
 
 // A raw score's support is the fewest candidates who scored close to it on any paper of its chain.
 pub spec fn is_support(plan: Plan, scores: Scores, stages: [Stage], raw: Int, count: Int) -> Bool {
-  (every stage in stages { count <= support_on(plan, scores, stage, raw) })
+  (every stage in stages {
+    stage.paper < plan.papers.size
+      and scores.has_paper(stage.paper)
+      and 0 <= raw < stage.equivalents.size
+  })
+    and (every stage in stages { count <= support_on(plan, scores, stage, raw) })
     and any stage in stages { count == support_on(plan, scores, stage, raw) }
 }
 

@@ -1,11 +1,11 @@
 // The finished tables, and the CSV file that holds them.
 import csv
-import ./chains { Chain }
-import ./linking { Linked }
+import ./chains { Chain, have_common_question, is_chain }
+import ./linking { Linked, Stage, are_stages, came_from_python, is_measured, reports_last_stage }
 import ./marks { Equivalent, Marks, show }
 import ./plan { Paper, Plan }
 import ./scores { Scores }
-import ./support
+import ./support { is_support, lies_near }
 
 pub data Row {
   raw: Marks,
@@ -15,16 +15,47 @@ pub data Row {
   thin_near: List<Size> = [],  // positions in the plan's cutoffs
 }
 
-pub data Table { paper: Paper, chain: Chain, rows: List<Row> }
-pub data Results { tables: List<Table> = [], unlinked: List<Paper> = [] }
+// The stages are kept so that claims can say where the rows came from.
+pub data Table { paper: Size, chain: Chain, rows: List<Row>, stages: ProofOnly<List<Stage>> }
+
+pub data Results { tables: List<Table> = [], unlinked: List<Size> = [] }
 
 pub fn build(plan: Plan, scores: Scores) -> Results {
+  claim if succeeds {
+    every table in result.tables { keeps_the_rules(plan, scores, table) }
+  }
+
+  // Each paper has one table, or else is listed as unlinked.
+  claim if succeeds {
+    every paper in 0..plan.papers.size {
+      result.tables.count(table => table.paper == paper) + result.unlinked.count_of(paper) == 1
+    }
+  }
+
+  // No paper that could be linked is left out.
+  claim if succeeds {
+    not result.unlinked.has(plan.reference) and every a in 0..plan.papers.size {
+      every b in 0..a {
+        if have_common_question(plan, a, b) { result.unlinked.has(a) == result.unlinked.has(b) }
+      }
+    }
+  }
+
+  entries = linking.link_all(plan, scores)
   var results = Results {}
-  for at, entry in linking.link_all(plan, scores) {
-    paper = plan.papers[at]
+  for paper, entry in entries {
+    invariant every table in results.tables { keeps_the_rules(plan, scores, table) }
+    invariant every at in 0..entries.size {
+      results.unlinked.has(at) == (at < paper and entries[at] is none)
+    }
+
+    invariant every at in 0..entries.size {
+      results.tables.count(table => table.paper == at) + results.unlinked.count_of(at)
+        == if at < paper { 1 } else { 0 }
+    }
+
     if entry is some(linked) {
-      rows = rows_of(plan, paper, linked, support.along_chain(plan, scores, linked.stages))
-      results.tables.push(Table { paper, chain: linked.chain, rows })
+      results.tables.push(table_of(plan, scores, paper, linked))
     } else {
       results.unlinked.push(paper)
     }
@@ -33,18 +64,77 @@ pub fn build(plan: Plan, scores: Scores) -> Results {
   results
 }
 
-fn rows_of(plan: Plan, paper: Paper, linked: Linked, counts: [Size]) -> List<Row> {
-  claim result.size == linked.conversion.reported.size
-  claim every at, row in result {
-    row.raw.units == at * paper.step.units and row.reported == linked.conversion.reported[at]
-  }
+pub spec fn keeps_the_rules(plan: Plan, scores: Scores, table: Table) -> Bool {
+  table.paper < plan.papers.size
+    and never_falls(table.rows)
+    and is_on_scale(plan, table.rows)
+    and is_chain(plan, table.paper, table.chain)
+    and (every hop in table.chain { is_measured(plan, scores, hop) })
+    and are_stages(plan, table.paper, table.chain, table.stages)
+    and came_from_python(scores, table.chain, table.stages)
+    and shows_its_stages(plan, scores, table)
+    and points_out_thin_scores(plan, table.rows)
+}
 
-  // Equal scores convert alike, and a higher score never converts to a lower one.
-  claim every a in result {
-    every b in result {
+// Equal scores convert alike, and a higher score never converts to a lower one.
+spec fn never_falls(rows: [Row]) -> Bool {
+  every a in rows {
+    every b in rows {
       if a.raw <= b.raw { a.reported <= b.reported }
     }
   }
+}
+
+// Each row reports the permitted score that's nearest to its own equivalent.
+spec fn is_on_scale(plan: Plan, rows: [Row]) -> Bool {
+  out_of = plan.papers[plan.reference].max
+  every row in rows {
+    plan.scale.permits(row.reported) and plan.scale.is_nearest(row.reported, row.equivalent, out_of)
+  }
+}
+
+// Each raw score has a row, with its worth at the last stage and its support along the way.
+spec fn shows_its_stages(plan: Plan, scores: Scores, table: Table) -> Bool {
+  last = table.stages.last() else return false
+  table.rows.size == last.equivalents.size and every at, row in table.rows {
+    row.raw.units == at * plan.papers[table.paper].step.units
+      and row.equivalent == last.equivalents[at]
+      and is_support(plan, scores, table.stages, at, row.support)
+  }
+}
+
+// A row names a cutoff exactly when it's thin and near that cutoff.
+spec fn points_out_thin_scores(plan: Plan, rows: [Row]) -> Bool {
+  reported = rows.map(row => row.reported)
+  every position, cutoff in plan.cutoffs {
+    every at, row in rows {
+      row.thin_near.has(position)
+        == (row.support < plan.min_support and lies_near(plan, cutoff, reported, at))
+    }
+  }
+}
+
+fn table_of(plan: Plan, scores: Scores, paper: Size, linked: Linked) -> Table {
+  claim result.paper == paper and result.chain == linked.chain and result.stages == linked.stages
+  claim never_falls(result.rows) and points_out_thin_scores(plan, result.rows)
+  claim if reports_last_stage(plan, linked) {
+    is_on_scale(plan, result.rows) and shows_its_stages(plan, scores, result)
+  }
+
+  rows = rows_of(plan, plan.papers[paper], linked, support.along_chain(plan, scores, linked.stages))
+  Table { paper, chain: linked.chain, rows, stages: proof_only(linked.stages) }
+}
+
+fn rows_of(plan: Plan, paper: Paper, linked: Linked, counts: [Size]) -> List<Row> {
+  claim result.size == linked.conversion.reported.size
+  claim every at, row in result {
+    row.raw.units == at * paper.step.units
+      and row.reported == linked.conversion.reported[at]
+      and row.equivalent == linked.on_reference()[at]
+      and row.support == counts[at]
+  }
+
+  claim never_falls(result) and points_out_thin_scores(plan, result)
 
   reported = linked.conversion.reported
   var rows = List.filled_by(reported.size, at => Row {
@@ -55,12 +145,31 @@ fn rows_of(plan: Plan, paper: Paper, linked: Linked, counts: [Size]) -> List<Row
   })
 
   for position, cutoff in plan.cutoffs {
-    for at in support.thin_near(plan, cutoff, reported, counts) {
-      rows[at].thin_near.push(position)
+    invariant every other, earlier in plan.cutoffs {
+      every at, row in rows {
+        row.thin_near.has(other)
+          == (other < position
+            and counts[at] < plan.min_support
+            and lies_near(plan, earlier, reported, at))
+      }
+    }
+
+    flag(edit rows, support.thin_near(plan, cutoff, reported, counts), position)
+  }
+
+  prove rows.map(row => row.reported) == reported
+  rows
+}
+
+fn flag(edit rows: [Row], thin: [Size], cutoff: Size) {
+  claim every at, row in rows {
+    every other: Size {
+      row.thin_near.has(other)
+        == ((old rows)[at].thin_near.has(other) or (other == cutoff and thin.has(at)))
     }
   }
 
-  rows
+  for at in thin { rows[at].thin_near.push(cutoff) }
 }
 
 pub fn to_csv(plan: Plan, tables: [Table]) -> Text {
@@ -69,7 +178,7 @@ pub fn to_csv(plan: Plan, tables: [Table]) -> Text {
   for table in tables {
     for row in table.rows {
       sheet.write_row([
-        table.paper.name,
+        plan.papers[table.paper].name,
         show(row.raw),
         show(row.reported),
         row.equivalent.text().without_trailing_zeros(),

@@ -63,7 +63,31 @@ fn build_tables(exam: Plan, counted: Scores) -> Results {
   }
 }
 
+// The CSV and the report are written from just what `tables.build` returned.
+claim before tables.to_csv(exam, shown) {
+  any tables.build(given, _) returned built { given == exam and built.tables == shown }
+}
+
+claim before report.write(exam, shown) {
+  any tables.build(given, _) returned built { given == exam and built == shown }
+}
+
+// Invalid input leaves the old tables alone.
+claim before io.save_or_print(_, _) { tables.build returned _ }
+claim never uses files except [files.read, io.save_or_print]
+
 fn run(options: Options) -> u8 {
+  // The report is printed, and the exit code says whether a paper was left out.
+  claim if succeeds {
+    any report.write(_, _) returned text { io.write_stdout(text) returned _ }
+  }
+
+  claim if succeeds {
+    any tables.build(_, _) returned built {
+      result == if built.unlinked.is_empty() { 0 } else { 3 }
+    }
+  }
+
   out = options.out.path()
   if io.is_same_file(options.plan.path(), out)
       or options.scores.any(file => io.is_same_file(file.path(), out)) {

@@ -2,6 +2,7 @@
 import server/scenarios {
   CommandResult, check_all_or_nothing, check_concurrent, read_file, run_command, write_file,
 }
+import ./equating { Equating }
 
 const plan_json = """
   \{
@@ -119,6 +120,11 @@ test "a mistake is explained, and leaves the old tables alone" with scenarios {
     expect_refusal("plan a b --out out", `plan: no paper is named "C"`)
     expect run_command("plan a b").exit_code == 2
   })
+}
+
+test "a table from Python that falls leaves the old tables alone" with scenarios {
+  Equating.follow.answer_next([[0, 2, 1, 3, 4]])
+  with_exam(() => expect_refusal("plan a b --out out", `Python's table for "B" failed its check`))
 }
 
 test "whatever fails, the tables are the old ones or the new ones" with scenarios {

@@ -1,0 +1,43 @@
+import ./methods { Evidence }
+import ./plan { Cutoff }
+import ./samples { four_papers, like_groups }
+
+test "thin scores are listed for every cutoff and every paper" {
+  cutoffs: List<Cutoff> = [Cutoff { name: "High", score: 8.5 }, Cutoff { name: "Pass", score: 5 }]
+  exam = Plan { ..four_papers([[0, 2]]), cutoffs, min_support: 31 }
+  sat = like_groups(exam, [(0, 5, 30), (0, 8, 7), (1, 0, 1), (2, 4, 30), (2, 7, 7), (3, 0, 1)])
+  expect describe_thin_scores(exam, tables.build(exam, sat).tables) == """
+    These scores are near a cutoff, and are supported by fewer than 31 candidates:
+    cutoff      paper  raw  reported  support
+    High (8.5)  A        8         8        7
+    High (8.5)  A        9         9        7
+    High (8.5)  C        7         8        7
+    High (8.5)  C        8         9        7
+    Pass (5)    A        4         4       30
+    Pass (5)    A        5         5       30
+    Pass (5)    C        3         4       30
+    Pass (5)    C        4         5       30
+
+    """
+}
+
+test "a paper's section has its whole route, and describes its own link" {
+  exam = four_papers([[0, 1], [1, 2]])
+  results = tables.build(exam, like_groups(exam, [(0, 5, 9), (1, 5, 8), (2, 5, 7), (3, 5, 1)]))
+  expect describe_table(exam, results.tables[2]) == """
+    C -> B -> A
+      Linked to B by the mean method.
+      Evidence: 7 candidates, 20% of marks shared, correlation 0.00, overlap 100%.
+      The linear method would need 100 candidates on each paper and a correlation of 0.50.
+
+    """
+}
+
+test "a link says all that the next method would need" {
+  evidence = Evidence { candidates: 1200, shared: 19, correlation: 0.69, overlap: 94, gap: 0.25 }
+  expect describe_hop(four_papers([]), Hop { source: 1, target: 3, evidence }).lines() == [
+    "  Linked to D by the linear method.",
+    "  Evidence: 1,200 candidates, 19% of marks shared, correlation 0.69, overlap 94%.",
+    "  The percentile method would need 20% of marks shared and a correlation of 0.70 and an overlap of 95%.",
+  ]
+}

@@ -1,8 +1,11 @@
 // These tests run the real main on a simulated machine.
+import csv
 import server/scenarios {
   CommandResult, check_all_or_nothing, check_concurrent, read_file, run_command, write_file,
 }
 import ./equating { Equating }
+import ./exam_model { Exam }
+import ./marks { Hundredths, Millionths }
 
 const plan_json = """
   \{
@@ -135,5 +138,93 @@ test "two runs that save to one file act as if one ran after the other" with sce
   with_exam(() => {
     write_file("late", "paper,total,Q\nB,4,1\n")
     check_concurrent("plan a b --out out", "plan a b late --out out")
+  })
+}
+
+// The proofs begin once the files are read, and end before anything is written. The rest of this
+// file checks the rules from one end to the other, on generated exams.
+data SavedRow {
+  paper: Text,
+  raw: Hundredths,
+  reported: Hundredths,
+  equivalent: Millionths,
+  support: Int,
+  thin_near: Text,
+}
+
+SavedRow is csv.Csv
+
+fn expect_conversion(exam: Exam, paper: Int, rows: [SavedRow]) {
+  (length, scale) = (exam.sittings[paper].length, exam.scale)
+  expect rows.map(row => row.raw)
+    == List.filled_by(100 * length.max / length.step.units + 1, steps => length.step * steps)
+  expect rows.map(row => row.reported).is_sorted()
+  for row in rows {
+    expect scale.min <= row.reported <= scale.max and (row.reported - scale.min) % scale.step == 0
+    share = F64(row.equivalent) / F64(exam.sittings[exam.reference].length.max)
+    exact = F64(scale.min) + share * F64(scale.max - scale.min)
+    expect (F64(row.reported) - exact).abs() <= F64(scale.step) / 2.0 + 0.000000001
+  }
+}
+
+// The file doesn't show the middle of a chain, so a longer one's support only has a bound here.
+fn expect_support(exam: Exam, route: [Int], rows: [SavedRow]) {
+  for row in rows {
+    at_ends = min(
+      exam.close_to(route[0], row.raw.units * 10_000),
+      exam.close_to(exam.reference, row.equivalent.units),
+    )
+    expect row.support == at_ends or (route.size > 2 and row.support < at_ends)
+  }
+}
+
+fn expect_thin_scores(exam: Exam, rows: [SavedRow], printed: Str) {
+  reported = rows.map(row => row.reported)
+  listed = printed.lines().filter(line => line.starts_with("C")).map(line => line.words().list())
+  for at, row in rows {
+    near = [0, 1, 2].filter(cutoff => row.support < 30 and exam.is_near(cutoff, reported, at))
+    names = near.map(cutoff => "C{cutoff}").join(" / ")
+    lines = listed.filter(cells => cells[2] == row.paper and Hundredths.read(cells[3]) == row.raw)
+    expect row.thin_near == names and lines.map(cells => cells[0]).join(" / ") == names
+  }
+}
+
+// Checks the paper's section of the report, and returns the papers of its chain.
+fn reported_route(exam: Exam, paper: Int, printed: Str) -> List<Int> {
+  lines = printed.lines()
+  at = lines.find_where(line => line.starts_with("P{paper}")) else panic("each paper is reported")
+  route = lines[at].split_text(" -> ").map(name => Int(name[1] - '0'))
+  expect route.last() == exam.reference
+  if route.get(1) is some(next) {
+    (ours, theirs) = (exam.evidence(paper, next), exam.evidence(next, paper))
+    expect ours.1 > 0
+    expect lines[at + 2].starts_with("  Evidence: {min(ours.0, theirs.0)} candidate")
+    expect lines[at + 2].contains(", {min(ours.1, theirs.1)}% of marks shared")
+    expect lines[at + 2].ends_with("overlap {min(ours.2, theirs.2)}%.")
+  }
+
+  route
+}
+
+test "the saved tables and the report keep the rules for any exam" (exam: Exam) with scenarios {
+  with_exam(() => {
+    write_file("plan", exam.plan_file())
+    write_file("a", exam.score_file(0))
+    write_file("b", exam.score_file(1))
+    ran = run_command("plan a b --out out")
+    expect ran.exit_code
+      == if exam_model.papers.all(paper => exam.has_chain(paper)) { 0 } else { 3 }
+
+    saved = csv.decode<SavedRow>(read_file("out") else panic("the tables are saved"), ',')
+    for paper in exam_model.papers {
+      rows = saved.filter(row => row.paper == "P{paper}")
+      if exam.has_chain(paper) {
+        expect_conversion(exam, paper, rows)
+        expect_support(exam, reported_route(exam, paper, ran.stdout), rows)
+        expect_thin_scores(exam, rows, ran.stdout)
+      } else {
+        expect rows.is_empty() and ran.stdout.contains("P{paper}: NOT LINKED.")
+      }
+    }
   })
 }

@@ -1,0 +1,142 @@
+// A generated exam, the files that staff would write for it, and what README.md says of it.
+// It calls none of the program's code, so that it can't share a mistake.
+import ./marks { Hundredths }
+
+pub type PaperNumber = Int where 0 <= it < 4
+type Answer = Int where 0 <= it <= 2
+type Tenths = Int where 0 <= it <= 10
+
+pub table Length | max: Int | step: Hundredths {
+  short          | 6        | 1
+  medium         | 10       | 0.5
+  long           | 21       | 0.25
+}
+
+pub table Range | min: Hundredths | max: Hundredths | step: Hundredths {
+  quarters      | 0               | 10              | 0.25
+  grades        | 1               | 5               | 2
+  points        | 200             | 800             | 10
+}
+
+table Crowd | size: Int {
+  one       | 1
+  few       | 15
+  many      | 100
+}
+
+// Candidates with the same marks. `rest` is how much they got of the questions that aren't shared.
+data Batch { answers: [Answer; 3], rest: Tenths, crowd: Crowd }
+type Batches = List<Batch> where 1 <= it.size <= 6
+
+// There are three shared questions, of two marks each.
+pub type Sitting { pub length: Length, has_question: [Bool; 3], batches: Batches }
+
+// Both are parts of the scale: `place` counts its tenths, and `margin` its fiftieths.
+data Line { place: Tenths, margin: Tenths? }
+
+pub type Exam {
+  pub sittings: [Sitting; 4],
+  pub reference: PaperNumber,
+  pub scale: Range,
+  cutoffs: [Line; 3],
+}
+
+const questions = [0, 1, 2]
+pub const papers = [0, 1, 2, 3]
+
+fn Exam.cutoff_score(self, cutoff: Int) -> Hundredths {
+  @scale.min + (@scale.max - @scale.min).div(10, :down) * @cutoffs[cutoff].place
+}
+
+fn Exam.margin(self, cutoff: Int) -> Hundredths? {
+  @cutoffs[cutoff].margin.map(parts => (@scale.max - @scale.min).div(50, :down) * parts)
+}
+
+pub fn Exam.plan_file(self) -> Text {
+  listed = papers.map(paper => {
+    length = @sittings[paper].length
+    "\{'name': 'P{paper}', 'max': {length.max}, 'step': {length.step}}"
+  })
+
+  shared = questions.map(question => {
+    names =
+      papers.filter(paper => @sittings[paper].has_question[question]).map(paper => "'P{paper}'")
+    "\{'name': 'Q{question}', 'max': 2, 'papers': [{names.join(", ")}]}"
+  })
+
+  cutoffs = List.filled_by(3, cutoff => {
+    margin = if @margin(cutoff) is some(given) { ", 'margin': {given}" } else { "" }
+    "\{'name': 'C{cutoff}', 'score': {@cutoff_score(cutoff)}{margin}}"
+  })
+
+  text = """
+    \{
+      'reference': 'P{@reference}',
+      'scale': \{'min': {@scale.min}, 'max': {@scale.max}, 'step': {@scale.step}},
+      'papers': [{listed.join(", ")}],
+      'shared': [{shared.join(", ")}],
+      'cutoffs': [{cutoffs.join(", ")}]
+    }
+    """
+  text.replace("'", `"`)
+}
+
+// The candidates are dealt into files 0 and 1, whose columns aren't in the plan's order.
+pub fn Exam.score_file(self, file: Int) -> Text {
+  var text = "Q2,total,Q0,paper,Q1\n"
+  for paper, sitting in @sittings {
+    for batch in sitting.batches {
+      cells = questions.map(at => if sitting.has_question[at] { "{batch.answers[at]}" } else { "" })
+      row = "{cells[2]},{@total(paper, batch)},{cells[0]},P{paper},{cells[1]}\n"
+      text.add(row.repeat((batch.crowd.size + file) / 2))
+    }
+  }
+
+  text
+}
+
+fn Exam.common(self, a: Int, b: Int) -> List<Int> {
+  questions.filter(at => @sittings[a].has_question[at] and @sittings[b].has_question[at])
+}
+
+fn Exam.total(self, paper: Int, batch: Batch) -> Hundredths {
+  (own, length) = (@common(paper, paper), @sittings[paper].length)
+  other_steps = 100 * (length.max - 2 * own.size) / length.step.units
+  Hundredths(batch.won(own)) + length.step * (other_steps * batch.rest / 10)
+}
+
+fn Batch.won(self, asked: [Int]) -> Int { asked.sum(at => @answers[at]) }
+
+fn Exam.count(self, paper: Int, is_counted: fn(Batch) -> Bool) -> Int {
+  @sittings[paper].batches.filter(is_counted).sum(batch => batch.crowd.size)
+}
+
+pub fn Exam.has_chain(self, paper: Int, hops: Int = 3) -> Bool {
+  paper == @reference
+    or (hops > 0
+      and papers.any(next => @common(paper, next).size > 0 and @has_chain(next, hops - 1)))
+}
+
+// How many of the paper's candidates scored close to `score`, which is in millionths of a mark.
+pub fn Exam.close_to(self, paper: Int, score: Int) -> Int {
+  length = @sittings[paper].length
+  reach = max(length.max * 1_000_000 / 40, length.step.units * 10_000)
+  @count(paper, batch => (@total(paper, batch).units * 10_000 - score).abs() <= reach)
+}
+
+pub fn Exam.is_near(self, cutoff: Int, reported: [Hundredths], at: Int) -> Bool {
+  score = @cutoff_score(cutoff)
+  margin = @margin(cutoff) else (@scale.max - @scale.min).div(20, :down)
+  missing = reported.count(other => other < score)
+  (reported[at] - score).abs() <= margin
+    or (0 < missing < reported.size and (at == missing - 1 or at == missing))
+}
+
+// Returns the candidates, the percent of marks shared and the overlap, on `paper`'s side of a link.
+pub fn Exam.evidence(self, paper: Int, other: Int) -> (Int, Int, Int) {
+  both = @common(paper, other)
+  size = @count(paper, _ => true)
+  theirs = @sittings[other].batches.map(batch => batch.won(both))
+  matched = @count(paper, batch => theirs.has(batch.won(both)))
+  (size, 200 * both.size / @sittings[paper].length.max, 100 * matched / size)
+}

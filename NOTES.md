@@ -11,6 +11,10 @@
 - Is it enough to warn when groups differ a lot? Shared questions show only part of a gap in ability,
   so the stronger group still loses a little. In test/national_exam.py, an error of about 1.15 out
   of 10 shrinks to 0.17, and not to zero. The report warns above 0.25 standard deviations.
+- Is it acceptable that the mean and linear methods keep rule 5 only roughly? They assume that totals
+  rise evenly with shared scores. Where they don't, the mix of candidates moves scores even between
+  equally hard papers, as from 4 to 3.95 in src/equating.tests. The percentile method has no such
+  error. I assume so, since these two are for evidence that's too thin to fit a curve to.
 - Is there evidence too thin for any table? I assume not: one candidate and one shared question get
   the mean method, and the report shows how little it rests on.
 

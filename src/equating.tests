@@ -60,6 +60,24 @@ test "a candidate whose shared score the other group lacks still counts" {
   expect convert(:percentile, source, target) == [0, 1, 2.75, 3.25, 4]
 }
 
+test "a shared score that one group lacks joins the nearest that both have, or the lower of two" {
+  cases: List<(Marks, Marks)> = [(0, 1), (1.9, 1), (2, 1), (2.1, 3), (4, 3)]
+  (odd, band) = cases[each(0..5)]
+  full = group(8, [(3, 1, 4), (7, 3, 1)])
+  uneven = group(8, [(2, 1, 2), (4, odd, 1), (6, 3, 2)])
+  pooled = group(8, [(2, 1, 2), (4, band, 1), (6, 3, 2)])
+  expect convert(:percentile, uneven, full) == convert(:percentile, pooled, full)
+  expect convert(:percentile, full, uneven) == convert(:percentile, full, pooled)
+}
+
+test "every method converts between papers with different steps" {
+  halves = group(2, [(0, 0, 1), (0.5, 0, 4), (1, 1, 2), (1.5, 1, 5), (2, 1, 1)], step: 0.5)
+  doubles = group(8, [(0, 0, 1), (2, 0, 4), (4, 1, 2), (6, 1, 5), (8, 1, 1)], step: 2)
+  method = each(Method.all)
+  expect convert(method, halves, doubles) == [0, 2, 4, 6, 8]
+  expect convert(method, doubles, halves) == [0, 0.5, 1, 1.5, 2]
+}
+
 test "a score beyond a paper's range ranks first or last in the next link" {
   wide = group(4, [(0, 0, 1), (4, 1, 1)])
   stretch = Link { method: :linear, source: group(4, [(1, 0, 1), (3, 1, 1)]), target: wide }
@@ -133,6 +151,51 @@ test "means and spreads are matched by Tucker's method" (
     wanted = (target_mean + slope * (F64(raw) - source_mean)).clamp(0.0, 8.0)
     expect (F64(equivalent) - wanted).abs() < 0.000001
   }
+}
+
+type Weight = Int where 1 <= it <= 1_000_000
+
+// Each person stands for as many candidates as the weight of their shared score.
+fn weighted(people: [Person], weights: [Weight; 3]) -> Group {
+  rows: List<(Marks, Marks, Size)> =
+    people.map(p => (Hundredths(p.total()), Hundredths(p.shared), weights[p.shared]))
+  group(8, rows)
+}
+
+const unchanged: List<Equivalent> = [0, 1, 2, 3, 4, 5, 6, 7, 8]
+
+test "on equally hard papers, no mix of candidates changes a score by rank" (
+  drawn: List<Person>,
+  a: [Weight; 3],
+  b: [Weight; 3],
+) {
+  people = completed(drawn)
+  expect convert(:percentile, weighted(people, a), weighted(people, b)) == unchanged
+}
+
+test "nor does it by means and spreads, if totals rise evenly with shared scores" (
+  drawn: List<SharedMarks>,
+  rise: SharedMarks,
+  a: [Weight; 3],
+  b: [Weight; 3],
+) {
+  var people = List<Person>()
+  for luck in drawn + [0] {
+    for shared in 0..=2 { people.push(Person { shared, other: luck + rise * shared }) }
+  }
+
+  for method in [Method.mean, Method.linear] {
+    expect convert(method, weighted(people, a), weighted(people, b)) == unchanged
+  }
+}
+
+// This is a limit of Tucker's method, which NOTES.md puts to the owner.
+test "if totals rise unevenly with shared scores, a straight line balances groups only roughly" {
+  // The mean totals are 1.5, 4 and 5. The two groups' lines have slopes of 20/11 and 7/4.
+  people = completed([Person { shared: 0, other: 0 }])
+  (even, stronger) = (weighted(people, [1, 1, 1]), weighted(people, [1, 1, 2]))
+  expect convert(:mean, even, stronger)[4] == 3.95303
+  expect convert(:percentile, even, stronger) == unchanged
 }
 
 // The covariance, times twice the square of the number of people. Over pairs, it needs no division.

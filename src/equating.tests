@@ -45,6 +45,29 @@ test "a score isn't cut off in the middle of a chain" {
   expect Equating.follow([there, back]) == [[2, 3, 4, 4, 4], [0, 1, 2, 3, 4]]
 }
 
+test "a score isn't rounded in the middle of a chain, and each stage has its own paper's range" {
+  (long, short) = (group(3, [(0, 0, 1)]), group(1, [(0, 0, 1)]))
+  there = Link { method: :mean, source: long, target: short }
+  onward = Link { method: :mean, source: short, target: group(3000, [(0, 0, 1)]) }
+  back = Link { method: :mean, source: onward.target, target: long }
+  expect Equating.follow([there, onward, back])
+    == [[0, 0.333333, 0.666667, 1], [0, 1000, 2000, 3000], [0, 1, 2, 3]]
+}
+
+test "each link of a chain has its own method" {
+  narrow = group(4, [(1, 0, 1), (3, 1, 1)])
+  wide = group(4, [(0, 0, 1), (4, 1, 1)])
+  same = Link { method: each(Method.all), source: wide, target: wide }
+  method = each(Method.all)
+  expect Equating.follow([same, Link { method, source: wide, target: narrow }])[1]
+    == convert(method, wide, narrow)
+}
+
+test "the evidence counts fractions of a mark" {
+  fine = group(1, [(0.25, 0, 3), (0.75, 0, 1), (0.25, 0.01, 1), (0.75, 0.01, 3)], step: 0.25)
+  expect Equating.correlation(fine) == 0.5
+}
+
 test "percentile ranks are matched as in a table worked by hand" {
   // The ranks on the source are 10, 35, 60, 80 and 95. The target has 10, 30, 50, 80 and 100
   // percent of its candidates at or below each score.

@@ -35,12 +35,15 @@ test "names must be known and distinct" {
   expect refusal(`["Đợt 1",`, `["Đợt 2",`) == `two papers of question "C1" are named "Đợt 2"`
   expect refusal(`"name": "Đợt 2"`, `"name": "ĐỢT 1"`) == `two papers are named "ĐỢT 1"`
   expect refusal("C1", "Total") == `two columns of scores are named "Total"`
+  expect refusal(`"score": 5`, `"score": 5}, {"name": "đạt", "score": 6`)
+    == `two cutoffs are named "đạt"`
   expect refusal("C1", " ") == `"shared[0].name": can't be blank`
 }
 
 test "marks must make sense together" {
   expect refusal(`"max": 8`, `"max": 21`) == `the shared questions of "Đợt 2" exceed its 20 marks`
   expect refusal(`"score": 5`, `"score": 11`) == `cutoff "Đạt" is outside the scale`
+  expect refusal(`"min": 0`, `"min": 6`) == `cutoff "Đạt" is outside the scale`
   expect refusal("0.25", "0.3") == `"scale": max must be a whole number of steps above min`
   expect refusal(`"min": 0`, `"min": 10`) == `"scale": min must be below max`
   expect refusal("0.5", "3") == `"papers[1]": max must be a whole number of steps`

@@ -1,5 +1,5 @@
 import ./methods { Evidence }
-import ./plan { Cutoff }
+import ./plan { Cutoff, Paper }
 import ./samples { four_papers, like_groups }
 
 test "thin scores are listed for every cutoff and every paper" {
@@ -40,4 +40,10 @@ test "a link says all that the next method would need" {
     "  Evidence: 1,200 candidates, 19% of marks shared, correlation 0.69, overlap 94%.",
     "  The percentile method would need 20% of marks shared and a correlation of 0.70 and an overlap of 95%.",
   ]
+}
+
+test "a paper's name can't forge a line of the report" {
+  var exam = four_papers([])
+  exam.papers[1] = Paper { name: "B\nC", max: 10 }
+  expect write(exam, Results { unlinked: [1] }).lines()[0].contains("NOT LINKED")
 }

@@ -39,6 +39,7 @@ test "the header has to match the plan" {
 test "a row has to match its paper" {
   expect row_refusal("E,5,1,1") == `2: no paper is named "E"`
   expect row_refusal("A,5,1,") == "2: Q2 is missing"
+  expect row_refusal("A,,1,1") == "2: total is missing"
   expect row_refusal("C,5,1,0") == `2: Q2 isn't on "C", so it must be empty`
   expect row_refusal("A,5.5,1,1") == "2: total must be a multiple of 1"
   expect row_refusal("A,5,3,1") == "2: Q1 must be from 0 to 2, with at most two decimals"
@@ -53,7 +54,8 @@ test "a total has to be a number that the paper can give" {
 test "a total has to agree with the shared questions" {
   expect row_refusal("A,3,2,2") == "2: a total of 3 is impossible with 4 on the shared questions"
   expect row_refusal("A,10,2,1") == "2: a total of 10 is impossible with 3 on the shared questions"
-  expect row_refusal(each("A,4,2,2", "A,9,2,1")) == "accepted"
+  expect row_refusal("A,9,1,1") == "2: a total of 9 is impossible with 2 on the shared questions"
+  expect row_refusal(each("A,4,2,2", "A,9,2,1", "A, 8, 1, 1")) == "accepted"
 }
 
 test "a damaged file is read or refused, without a panic" (position: u8, damage: Text) {

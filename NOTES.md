@@ -16,7 +16,9 @@
   equally hard papers, as from 4 to 3.95 in src/equating.tests. The percentile method has no such
   error. I assume so, since these two are for evidence that's too thin to fit a curve to.
 - Is there evidence too thin for any table? I assume not: one candidate and one shared question get
-  the mean method, and the report shows how little it rests on.
+  the mean method, and the report shows how little it rests on. Such a table can be absurd: in
+  src/report.tests, two candidates make even full marks report as 0. The report has a caution when a
+  whole table is on one side of a cutoff, but the table is still saved and the exit code is 0.
 
 ## Rules that must always hold
 1. A higher raw score never converts to a lower reported score.

@@ -65,7 +65,8 @@ wrong command line with 2. Invalid input leaves the old tables alone.
 - Each entry in `shared` is one question or a block of them, and counts toward its papers' totals.
   No question may be in two entries.
 - `cutoffs` are optional, and are on the scale. A score is near one if it reports within `margin` of
-  it (a twentieth of the scale by default), or is the last to miss it or the first to reach it.
+  it (a twentieth of the scale by default), or is one of the two between which the table crosses it.
+  If a paper's table never crosses a cutoff, the report has a caution for that.
 - A score is thin if its support is below `min_support`, which is 30 by default.
 
 ## The scores

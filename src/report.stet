@@ -4,7 +4,7 @@ import unicode
 import ./chains { Hop }
 import ./marks { show }
 import ./methods { Method, Shortfall }
-import ./plan { Plan }
+import ./plan { Cutoff, Plan }
 import ./tables { Results, Table }
 
 pub fn write(plan: Plan, results: Results) -> Text {
@@ -25,8 +25,26 @@ fn describe_table(plan: Plan, table: Table) -> Text {
   name = plan.papers[table.paper].name
   first = table.chain.first() else return line("{name}: the reference")
   route = table.chain.map(hop => plan.papers[hop.target].name).join(" -> ")
-  line("{name} -> {route}") + describe_hop(plan, first)
+  line("{name} -> {route}") + describe_hop(plan, first) + describe_uncrossed(plan, table)
 }
+
+// A table that lies wholly on one side of a cutoff may have no score near it. It decides that
+// cutoff for the whole sitting, however thin its support, so it mustn't pass in silence.
+fn describe_uncrossed(plan: Plan, table: Table) -> Text {
+  var text = ""
+  for cutoff in plan.cutoffs {
+    reaching = table.rows.count(row => row.reported >= cutoff.score)
+    if reaching == 0 {
+      text += line("  Caution: even full marks on this paper miss {title(cutoff)}.")
+    } else if reaching == table.rows.size and cutoff.score > plan.scale.min {
+      text += line("  Caution: even a zero on this paper reaches {title(cutoff)}.")
+    }
+  }
+
+  text
+}
+
+fn title(cutoff: Cutoff) -> Text { "{cutoff.name} ({show(cutoff.score)})" }
 
 fn describe_hop(plan: Plan, hop: Hop) -> Text {
   evidence = hop.evidence
@@ -68,12 +86,11 @@ fn describe_thin_scores(plan: Plan, tables: [Table]) -> Text {
 
   var cells: List<List<Text>> = [["cutoff", "paper", "raw", "reported", "support"]]
   for position, cutoff in plan.cutoffs {
-    title = "{cutoff.name} ({show(cutoff.score)})"
     for table in tables {
       name = plan.papers[table.paper].name
       for row in table.rows {
         if not row.thin_near.has(position) { continue }
-        cells.push([title, name, show(row.raw), show(row.reported), "{row.support}"])
+        cells.push([title(cutoff), name, show(row.raw), show(row.reported), "{row.support}"])
       }
     }
   }

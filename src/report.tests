@@ -1,6 +1,6 @@
 import ./methods { Evidence }
-import ./plan { Cutoff, Paper }
-import ./samples { four_papers, like_groups }
+import ./plan { Paper }
+import ./samples { four_papers, like_groups, scored }
 
 test "thin scores are listed for every cutoff and every paper" {
   cutoffs: List<Cutoff> = [Cutoff { name: "High", score: 8.5 }, Cutoff { name: "Pass", score: 5 }]
@@ -46,4 +46,25 @@ test "a paper's name can't forge a line of the report" {
   var exam = four_papers([])
   exam.papers[1] = Paper { name: "B\nC", max: 10 }
   expect write(exam, Results { unlinked: [1] }).lines()[0].contains("NOT LINKED")
+}
+
+test "a cutoff that two candidates put out of everyone's reach is pointed out" {
+  exam = Plan { ..four_papers([[0, 1]]), cutoffs: [Cutoff { name: "Pass", score: 5 }] }
+  sat = scored(exam, [(0, 5, 2, 100), (1, 1, 0, 1), (1, 8, 0.5, 1), (2, 0, 0, 1), (3, 0, 0, 1)])
+  results = tables.build(exam, sat)
+  expect results.tables[1].rows.all(row => row.reported == 0 and row.thin_near.is_empty())
+  expect write(exam, results).contains("  Caution: even full marks on this paper miss Pass (5).\n")
+}
+
+test "a cutoff that nobody can miss is pointed out, unless it's the bottom of the scale" {
+  cutoffs: List<Cutoff> = [
+    Cutoff { name: "Sat", score: 0 },
+    Cutoff { name: "Pass", score: 5 },
+    Cutoff { name: "Fair", score: 5.25 },
+    Cutoff { name: "Top", score: 10 },
+  ]
+  exam = Plan { ..four_papers([[0, 1]]), cutoffs }
+  results = tables.build(exam, like_groups(exam, [(0, 7, 1), (1, 2, 1), (2, 0, 1), (3, 0, 1)]))
+  expect describe_uncrossed(exam, results.tables[1])
+    == "  Caution: even a zero on this paper reaches Pass (5).\n"
 }

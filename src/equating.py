@@ -10,6 +10,7 @@ from decimal import Decimal
 from fractions import Fraction
 from itertools import accumulate
 from math import floor, isqrt, lcm, sqrt
+from operator import mul
 from statistics import fmean
 
 from stet import Method
@@ -145,20 +146,24 @@ def as_equivalent(score, paper):
     return Decimal(round(bounded * 10**PLACES)).scaleb(-PLACES)
 
 
-class ExactMoments:
-    """Like Moments, but in hundredths of a mark and exact.
+# Evidence is compared with thresholds, where a float could turn 0.70 into 0.6999. So it's worked out
+# exactly, from whole hundredths of a mark.
+def exact_mean(scores, weights):
+    return Fraction(sum(map(mul, scores, weights)), sum(weights))
 
-    Evidence is compared with thresholds, where a float could turn 0.70 into 0.6999.
-    """
 
-    def __init__(self, tallies):
-        rows = [(int(100 * tally.total), int(100 * tally.shared), tally.candidates) for tally in tallies]
-        size = sum(n for _, _, n in rows)
-        total_mean = Fraction(sum(x * n for x, _, n in rows), size)
-        self.shared_mean = Fraction(sum(v * n for _, v, n in rows), size)
-        self.total_variance = Fraction(sum(x * x * n for x, _, n in rows), size) - total_mean**2
-        self.shared_variance = Fraction(sum(v * v * n for _, v, n in rows), size) - self.shared_mean**2
-        self.covariance = Fraction(sum(x * v * n for x, v, n in rows), size) - total_mean * self.shared_mean
+def exact_covariance(first, second, weights):
+    mean_product = exact_mean(map(mul, first, second), weights)
+    return mean_product - exact_mean(first, weights) * exact_mean(second, weights)
+
+
+def exact_variance(scores, weights):
+    return exact_covariance(scores, scores, weights)
+
+
+def shared_and_weights(group):
+    weights = [tally.candidates for tally in group.tallies]
+    return [int(100 * tally.shared) for tally in group.tallies], weights
 
 
 def root_rounded_down(square):
@@ -172,15 +177,19 @@ def root_rounded_up(square):
 
 
 def correlation(group):
-    moments = ExactMoments(group.tallies)
-    variances = moments.total_variance * moments.shared_variance
-    square = moments.covariance**2 / variances if variances else 0
-    return root_rounded_down(square) if moments.covariance >= 0 else -root_rounded_up(square)
+    totals = [int(100 * tally.total) for tally in group.tallies]
+    shared, weights = shared_and_weights(group)
+    covariance = exact_covariance(totals, shared, weights)
+    variances = exact_variance(totals, weights) * exact_variance(shared, weights)
+    square = covariance**2 / variances if variances else 0
+    return root_rounded_down(square) if covariance >= 0 else -root_rounded_up(square)
 
 
 def gap(a, b):
-    distance = ExactMoments(a.tallies).shared_mean - ExactMoments(b.tallies).shared_mean
-    variance = ExactMoments([*a.tallies, *b.tallies]).shared_variance
+    a_shared, a_weights = shared_and_weights(a)
+    b_shared, b_weights = shared_and_weights(b)
+    distance = exact_mean(a_shared, a_weights) - exact_mean(b_shared, b_weights)
+    variance = exact_variance(a_shared + b_shared, a_weights + b_weights)
     return root_rounded_up(distance**2 / variance if variance else 0)
 
 

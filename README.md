@@ -108,16 +108,43 @@ Each is rounded down, so a correlation of 0.696 is shown as 0.69 and doesn't pas
 
 ## What's proved
 
-- In a paper's table, a higher raw score never has a lower reported score, and equal raw scores have
-  the same one. This rests on a check of Python's answer in every run: if it falls anywhere or leaves
-  the reference's range, the run fails.
-- Every reported score is one of the scale's steps, and is the nearest to what Python worked out.
-- A paper gets a table only if the plan's shared questions make a chain from it to the reference. In
-  a run that succeeds, every such paper gets one.
-- The method follows the table above, and thinner evidence never gets a richer one. Measuring the
-  evidence is only tested.
-- Given the counts of support, every thin score near a cutoff is found. Counting is only tested.
+The proofs begin with the plan and the counts of candidates, once they've been read, and end with the
+tables that are handed over to be written. They hold whatever Python answers. They're about runs that
+succeed, and it's only tested that a valid exam's run does.
 
-Python's statistics are only tested: against cases worked by hand, a plain model on generated
-groups, and a simulated exam of 1.2 million candidates whose true abilities are known. Reading the
-files, and writing the tables and the report, are only tested too.
+- In a paper's table, a higher raw score never has a lower reported score. Each raw score has one
+  row, and no paper has two tables, so equal scores convert alike.
+- Each row's reported score is one of the scale's steps, and is the nearest to that row's equivalent.
+- A paper gets a table exactly when the plan's shared questions make a chain from it to the
+  reference. The exit code is 3 if one is left out, and otherwise 0.
+- A paper's equivalents are what Python answered when it was given that paper's chain, with each
+  link's two groups and chosen method. The reference's are its own raw scores.
+- Each link's method follows the table above, and thinner evidence never gets a richer one. Its
+  candidates, marks shared and overlap are the lower of its two papers'. Its correlation is no higher
+  than Python's for either paper.
+- Each row's support is counted as described above, and the row is flagged for a cutoff exactly when
+  it's thin and near that cutoff.
+- The command saves nothing until the tables are built, and doesn't succeed without printing the
+  report.
+
+Those are the claims on `tables.build` and in src/main.stet and src/methods.stet. One more proof
+stops at `chains.find`: no paper would have a better chain through another neighbor, in NOTES.md's
+order of preference. Breaking a tie is only tested.
+
+## What's checked on every run
+
+The order of a table rests on a check of Python's answer. If its equivalents fall anywhere, leave the
+reference's range or are too few or too many, the run fails and saves nothing.
+
+## What's only tested
+
+- **Python's statistics,** which are the correlation, the gap between groups and the three methods.
+  They're compared with cases worked by hand, and with plain models on generated groups.
+- **Fairness to stronger and weaker sittings.** On equally hard papers, no generated mix of candidates
+  changes a score by the percentile method, nor by the other two where totals rise evenly with shared
+  scores. The built program is also judged on a simulated exam of 1.2 million candidates whose true
+  abilities are known. NOTES.md says where the balance falls short.
+- **Reading the files and counting their rows, and writing the CSV and the report,** with its
+  cautions. Besides examples, the whole command runs on generated exams, and what it saves and prints
+  is checked for order, the scale, chains, evidence, support and thin scores.
+- **Saving.** Through a kill, a power loss or a failing disk, the tables are the old ones or the new.

@@ -157,6 +157,7 @@ fn rows_of(plan: Plan, paper: Paper, linked: Linked, counts: [Size]) -> List<Row
     flag(edit rows, support.thin_near(plan, cutoff, reported, counts), position)
   }
 
+  // The claim reads the reported scores back from the rows, and flagging left them alone.
   prove rows.map(row => row.reported) == reported
   rows
 }

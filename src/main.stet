@@ -63,6 +63,12 @@ fn build_tables(exam: Plan, counted: Scores) -> Results {
   }
 }
 
+// The tables are built from the plan and the scores just as they were read.
+claim before tables.build(exam, counted) {
+  (any read_plan(_) returned loaded { loaded == exam })
+    and any read_scores(_, _) returned loaded { identical(loaded, counted) }
+}
+
 // The CSV and the report are written from just what `tables.build` returned.
 claim before tables.to_csv(exam, shown) {
   any tables.build(given, _) returned built { given == exam and built.tables == shown }

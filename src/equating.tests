@@ -37,6 +37,17 @@ test "where shared scores don't vary, only the other questions are compared" {
   expect convert(:mean, source, group(4, [(3, 0.6, 1)])) == [0.5, 1.5, 2.5, 3.5, 4]
 }
 
+test "a lone candidate with full marks keeps them on an equally hard paper" {
+  large = group(10, [(0, 0, 500), (5, 1, 500), (10, 2, 500)])
+  expect convert(:mean, group(10, [(10, 2, 1)]), large)[10] == 10
+}
+
+test "one lucky and one unlucky candidate don't make an equally hard paper look easy" {
+  // Each shared mark goes with four in all. The two are five marks below that, and five above.
+  large = group(40, [(8, 2, 5000), (32, 8, 5000)])
+  expect 19.99 < convert(:mean, group(40, [(3, 2, 1), (17, 3, 1)]), large)[20] < 20.01
+}
+
 test "a score isn't cut off in the middle of a chain" {
   hard = group(4, [(1, 1, 1)])
   easy = group(4, [(3, 1, 1)])

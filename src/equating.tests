@@ -223,6 +223,30 @@ test "nor does it by means and spreads, if totals rise evenly with shared scores
   }
 }
 
+type Luck = Int where -2 <= it <= 2
+type Handful = List<(SharedMarks, Luck)> where 1 <= it.size < 100
+type Stretch = Int where 1 <= it <= 4
+
+test "beside a crowd, a handful moves its table only by its average luck" (
+  handful: Handful,
+  stretch: Stretch,
+) {
+  // Luck is a total's distance from what the crowd got with the same shared score. The handful's
+  // paper gives `stretch` marks for each of the crowd's.
+  crowd = group(10, [(2, 0, 1_000_000), (5, 1, 3_000_000), (8, 2, 2_000_000)])
+  rows: List<(Marks, Marks, Size)> = handful.map(
+    ((shared, luck)) => (Hundredths(stretch * (2 + 3 * shared + luck)), Hundredths(shared), 1)
+  )
+  few = group(Hundredths(10 * stretch), rows, step: Hundredths(stretch))
+  shift = F64(handful.sum(((_, luck)) => luck)) / F64(handful.size)
+
+  (there, back) = (convert(:mean, few, crowd), convert(:mean, crowd, few))
+  for raw in 2..=8 {
+    expect (F64(there[raw]) - (F64(raw) - shift)).abs() < 0.001
+    expect (F64(back[raw]) / F64(stretch) - (F64(raw) + shift)).abs() < 0.001
+  }
+}
+
 // This is a limit of Tucker's method, which NOTES.md puts to the owner.
 test "if totals rise unevenly with shared scores, a straight line balances groups only roughly" {
   // The mean totals are 1.5, 4 and 5. The two groups' lines have slopes of 20/11 and 7/4.

@@ -13,7 +13,7 @@
   of 10 shrinks to 0.17, and not to zero. The report warns above 0.25 standard deviations.
 - Is it acceptable that the mean and linear methods keep rule 5 only roughly? They assume that totals
   rise evenly with shared scores. Where they don't, the mix of candidates moves scores even between
-  equally hard papers, as from 4 to 3.95 in src/equating.tests. The percentile method has no such
+  equally hard papers, as from 4 to 3.96 in src/equating.tests. The percentile method has no such
   error. I assume so, since these two are for evidence that's too thin to fit a curve to.
 - Is there evidence too thin for any table? I assume not: one candidate and one shared question get
   the mean method, and the report shows how little it rests on. Such a table can be absurd: in
@@ -37,7 +37,9 @@
 - A link balances both of its groups to the two together, so the larger group counts for more.
 - For percentile ranks, a shared score that only one group has is pooled with the nearest that both
   have. The distributions aren't smoothed.
-- The mean method stretches scores by the ratio of the papers' full marks.
+- The mean method stretches scores by the ratio of the papers' full marks. It learns what a shared
+  mark is worth from both groups, so a crowd outweighs a handful. If neither group's shared scores
+  vary, a shared mark is worth one mark.
 - An equivalent beyond the reference's range becomes the nearer end. It's rounded to six places, and
   then to the scale, where a tie goes up.
 - The gap between two groups is rounded up to a hundredth of a standard deviation.

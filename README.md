@@ -33,7 +33,7 @@ That saves the tables for a made-up exam, and prints this report:
     Giỏi (8)  Đợt 2    14       7.5       13
     Giỏi (8)  Đợt 2    15         8       11
     Giỏi (8)  Thi bù   17      7.75       13
-    Giỏi (8)  Thi bù   18         8       11
+    Giỏi (8)  Thi bù   18      8.25       11
 
 It exits with 0 if every paper has a table, even a thin one, and with 3 if it saved the tables but
 had to leave out a paper that has no chain. Invalid input or any other failure exits with 1, and a
@@ -85,7 +85,7 @@ There's a row for every raw score of every linked paper.
 
     paper,raw,reported,equivalent,support,thin_near
     Đợt 2,12,6.5,13.225617,25,
-    Thi bù,12,5.25,10.533573,10,Đạt
+    Thi bù,12,5.25,10.54735,10,Đạt
 
 `reported` is the score to publish, and `equivalent` is what the raw score is worth on the reference.
 `support` counts the candidates who scored close to it, on whichever paper of its chain has fewest.
@@ -100,7 +100,7 @@ Each link uses the first method whose needs both papers meet.
 |-|-|-:|-:|-:|-:|
 | percentile | percentile ranks (frequency estimation) | 1,000 | 20% | 0.70 | 95% |
 | linear | means and spreads (Tucker) | 100 | 10% | 0.50 | any |
-| mean | means (Tucker) | 1 | one question | any | any |
+| mean | means (one slope for both groups) | 1 | one question | any | any |
 
 Correlation is between totals and shared scores. Overlap is the share of candidates whose shared
 score somebody on the other paper also got. The report shows the lower of the two papers' figures.

@@ -28,6 +28,7 @@ class Moments:
 
     def __init__(self, tallies):
         weights = [tally.candidates for tally in tallies]
+        self.size = sum(weights)
         self.total_mean, totals = centered([tally.total for tally in tallies], weights)
         self.shared_mean, shared = centered([tally.shared for tally in tallies], weights)
         self.total_variance = fmean([x * x for x in totals], weights)
@@ -43,28 +44,54 @@ def centered(scores, weights):
     return float(scores[0]) + mean, [offset - mean for offset in offsets]
 
 
-def balanced_mean_and_spread(group, everyone):
-    """Estimates how everyone would have done on this group's paper, by Tucker's method."""
-    own = Moments(group.tallies)
+def shared_mark_worth(link, source, target):
+    """Returns how far the source's and the target's totals rise with each shared mark.
+
+    A few candidates can't show that by themselves, so both groups are fitted with one slope, as a
+    share of their papers' marks. Each candidate counts alike.
+    """
+    source_max, target_max = float(link.source.paper.max), float(link.target.paper.max)
+    scatter = source.size * source.shared_variance + target.size * target.shared_variance
 
     # Shared scores that don't vary say nothing about the rest of the paper, but each shared mark is
     # still one mark of the total.
-    slope = own.covariance / own.shared_variance if own.shared_variance else 1
-    mean = own.total_mean + slope * (everyone.shared_mean - own.shared_mean)
+    if not scatter:
+        return 1, 1
+    rise = source.size * source.covariance / source_max + target.size * target.covariance / target_max
+    return source_max * rise / scatter, target_max * rise / scatter
+
+
+def balanced_mean(own, slope, everyone):
+    """Estimates everyone's mean on one group's paper."""
+    return Fraction(own.total_mean + slope * (everyone.shared_mean - own.shared_mean))
+
+
+def match_means(link):
+    """Returns the straight line that matches the means, and allows for the papers' lengths."""
+    everyone = Moments([*link.source.tallies, *link.target.tallies])
+    source, target = Moments(link.source.tallies), Moments(link.target.tallies)
+    source_slope, target_slope = shared_mark_worth(link, source, target)
+    source_mean = balanced_mean(source, source_slope, everyone)
+    target_mean = balanced_mean(target, target_slope, everyone)
+    stretch = Fraction(link.target.paper.max) / Fraction(link.source.paper.max)
+    return lambda score: target_mean + stretch * (score - source_mean)
+
+
+def balanced_mean_and_spread(group, everyone):
+    """Estimates how everyone would have done on this group's paper, by Tucker's method."""
+    own = Moments(group.tallies)
+    slope = own.covariance / own.shared_variance  # They vary, since the method needs a correlation.
     variance = own.total_variance + slope**2 * (everyone.shared_variance - own.shared_variance)
-    return Fraction(mean), Fraction(sqrt(variance))
+    return balanced_mean(own, slope, everyone), Fraction(sqrt(variance))
 
 
-def match_moments(link):
-    """Returns the straight line that matches the means, and for a linear link the spreads too."""
+def match_means_and_spreads(link):
+    """Returns the straight line that matches both."""
     everyone = Moments([*link.source.tallies, *link.target.tallies])
     source_mean, source_spread = balanced_mean_and_spread(link.source, everyone)
     target_mean, target_spread = balanced_mean_and_spread(link.target, everyone)
-    if link.method == Method.linear:
-        slope = target_spread / source_spread
-    else:
-        slope = Fraction(link.target.paper.max) / Fraction(link.source.paper.max)
-    return lambda score: target_mean + slope * (score - source_mean)
+    stretch = target_spread / source_spread
+    return lambda score: target_mean + stretch * (score - source_mean)
 
 
 def shared_bands(link):
@@ -193,6 +220,13 @@ def gap(a, b):
     return root_rounded_up(distance**2 / variance if variance else 0)
 
 
+MATCHERS = {
+    Method.mean: match_means,
+    Method.linear: match_means_and_spreads,
+    Method.percentile: match_ranks,
+}
+
+
 def follow(chain):
     paper = chain[0].source.paper
     scores = [steps * Fraction(paper.step) for steps in range(score_count(paper))]
@@ -200,7 +234,7 @@ def follow(chain):
     # Each link gets the last one's scores unrounded and unbounded, so errors don't build up.
     stages = []
     for link in chain:
-        convert = match_ranks(link) if link.method == Method.percentile else match_moments(link)
+        convert = MATCHERS[link.method](link)
         scores = [convert(score) for score in scores]
         stages.append([as_equivalent(score, link.target.paper) for score in scores])
     return stages

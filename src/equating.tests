@@ -171,19 +171,30 @@ test "a score and its equivalent have the same balanced rank" (a: List<Person>, 
   }
 }
 
-test "means and spreads are matched by Tucker's method" (
-  a: List<Person>,
-  b: List<Person>,
-  is_linear: Bool,
-) {
+test "means and spreads are matched by Tucker's method" (a: List<Person>, b: List<Person>) {
   (source, target) = (completed(a), completed(b))
   (source_mean, source_spread) = model_moments(source, source + target)
   (target_mean, target_spread) = model_moments(target, source + target)
-  slope = if is_linear { target_spread / source_spread } else { 1.0 }
-  method: Method = if is_linear { :linear } else { :mean }
-  for raw, equivalent in convert(method, as_group(source), as_group(target)) {
+  slope = target_spread / source_spread
+  for raw, equivalent in convert(:linear, as_group(source), as_group(target)) {
     wanted = (target_mean + slope * (F64(raw) - source_mean)).clamp(0.0, 8.0)
     expect (F64(equivalent) - wanted).abs() < 0.000001
+  }
+}
+
+// How much `value` varies with the shared score inside the groups, over all their people.
+fn within_groups(groups: [List<Person>], value: fn(Person) -> Int) -> F64 {
+  groups.sum(people => F64(scatter(people, p => p.shared, value)) / F64(people.size))
+}
+
+test "means alone are matched along one slope for both groups" (a: List<Person>, b: List<Person>) {
+  (source, target) = (completed(a), completed(b))
+  slope =
+    within_groups([source, target], p => p.total()) / within_groups([source, target], p => p.shared)
+  shift = average(target, p => F64(p.total()) - slope * F64(p.shared))
+    - average(source, p => F64(p.total()) - slope * F64(p.shared))
+  for raw, equivalent in convert(:mean, as_group(source), as_group(target)) {
+    expect (F64(equivalent) - (F64(raw) + shift).clamp(0.0, 8.0)).abs() < 0.000001
   }
 }
 
@@ -247,12 +258,12 @@ test "beside a crowd, a handful moves its table only by its average luck" (
   }
 }
 
-// This is a limit of Tucker's method, which NOTES.md puts to the owner.
+// This is a limit of any straight line, which NOTES.md puts to the owner.
 test "if totals rise unevenly with shared scores, a straight line balances groups only roughly" {
-  // The mean totals are 1.5, 4 and 5. The two groups' lines have slopes of 20/11 and 7/4.
+  // The mean totals are 1.5, 4 and 5. The slope that fits both groups is 16/9.
   people = completed([Person { shared: 0, other: 0 }])
   (even, stronger) = (weighted(people, [1, 1, 1]), weighted(people, [1, 1, 2]))
-  expect convert(:mean, even, stronger)[4] == 3.95303
+  expect convert(:mean, even, stronger)[4] == 3.955556
   expect convert(:percentile, even, stronger) == unchanged
 }
 

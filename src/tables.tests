@@ -1,5 +1,5 @@
 import ./plan { Cutoff }
-import ./samples { four_papers, like_groups }
+import ./samples { four_papers, like_groups, scored }
 
 test "a thin score names every cutoff that it's near" {
   cutoffs: List<Cutoff> = [
@@ -25,6 +25,21 @@ test "a thin score names every cutoff that it's near" {
     C,10,10,10,0,
 
     """
+}
+
+test "a score that's worth far more than a middle paper's full marks is thin" {
+  // B is four marks easier than the others, so C's 8 is worth 12 of its 10 marks.
+  exam = Plan { ..four_papers([[0, 1], [1, 2]]), cutoffs: [Cutoff { name: "High", score: 8 }] }
+  sat = scored(exam, [
+    (0, 4, 2, 40),
+    (0, 8, 2, 40),
+    (1, 10, 2, 40),
+    (2, 4, 2, 40),
+    (2, 8, 2, 40),
+    (3, 0, 0, 1),
+  ])
+  expect build(exam, sat).tables[2].rows[8]
+    == Row { raw: 8, reported: 8, equivalent: 8, support: 0, thin_near: [0] }
 }
 
 test "a name can't run as a formula, or spill into the next column" {

@@ -9,6 +9,32 @@ test "support is that of the thinnest paper in the chain, even one in the middle
   expect along_chain(exam, sat, linked.stages) == [0, 0, 8, 8, 8, 0, 0, 0, 0, 0, 0]
 }
 
+type Total = Int where 0 <= it <= 10
+type Totals = List<Total> where 1 <= it.size < 100
+
+test "only those close to a score's real worth on each paper support it" (sittings: [Totals; 3]) {
+  exam = four_papers([[0, 1], [1, 2]])
+  var rows: List<(Size, Size, Size)> = [(3, 0, 1)]
+  for paper, totals in sittings {
+    for total in totals { rows.push((paper, total, 1)) }
+  }
+
+  sat = like_groups(exam, rows)
+  linked = linking.link_all(exam, sat)[2] else panic("C is linked through B")
+
+  // The groups are alike, so the papers differ by their means. Only the reference cuts a score off.
+  means = sittings.map(totals => F64(totals.sum()) / F64(totals.size))
+  for raw, counted in along_chain(exam, sat, linked.stages) {
+    var worths = means.map(mean => F64(raw) + mean - means[2])
+    worths[0] = worths[0].clamp(0.0, 10.0)
+    close = List.filled_by(3, paper => {
+      sittings[paper].count(total => (F64(total) - worths[paper]).abs() < 1.000001)
+    })
+
+    expect counted == close.min()
+  }
+}
+
 test "candidates are counted within a fortieth of the marks, or one step" (is_fine: Bool) {
   paper = Paper { name: "P", max: 20, step: if is_fine { 0.2 } else { 2 } }
   reach = if is_fine { 50 } else { 200 }

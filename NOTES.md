@@ -41,7 +41,8 @@
   mark is worth from both groups, so a crowd outweighs a handful. If neither group's shared scores
   vary, a shared mark is worth one mark.
 - An equivalent beyond the reference's range becomes the nearer end. It's rounded to six places, and
-  then to the scale, where a tie goes up.
+  then to the scale, where a tie goes up. In the middle of a chain nothing is cut off, so a score
+  that's well beyond a middle paper's range has no support.
 - The gap between two groups is rounded up to a hundredth of a standard deviation.
 - The reference's own scores can be thin too.
 - Marks run from 0 to 100,000, with at most two decimals. In a CSV, 1.200 is refused, since it may

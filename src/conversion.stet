@@ -12,14 +12,15 @@ pub type Conversion { pub readonly scale: Scale, pub readonly reported: List<Mar
   claim every score in @reported { @scale.permits(score) }
 
 // Makes the table from what each raw score is worth on the reference paper. Returns none if those
-// fall anywhere or exceed the reference's marks, since mending them would hide a fault.
+// fall anywhere or leave the reference's range, since mending them would hide a fault.
 pub fn Conversion.of(
   equivalents: [Equivalent],
   out_of: PositiveMarks,
   scale: Scale,
 ) -> Conversion? {
   claim (result is not none)
-    == (equivalents.is_sorted() and every score in equivalents { score <= as_equivalent(out_of) })
+    == (equivalents.is_sorted()
+      and every score in equivalents { 0 <= score <= as_equivalent(out_of) })
   claim if result is some(made) {
     made.scale == scale
       and made.reported.size == equivalents.size
@@ -27,7 +28,7 @@ pub fn Conversion.of(
   }
 
   if not equivalents.is_sorted() { return none }
-  if equivalents.any(score => score > as_equivalent(out_of)) { return none }
+  if equivalents.any(score => score < 0 or score > as_equivalent(out_of)) { return none }
 
   reported = equivalents.map(score => scale.report(score, out_of))
   prove every high in 0..reported.size {

@@ -8,4 +8,5 @@ test "each raw score gets one reported score" {
 test "equivalents that fall or leave the reference paper make no table" {
   expect Conversion.of([0, 10.000001, 10, 20], 20, halves) is none
   expect Conversion.of([0, 20.000001], 20, halves) is none
+  expect Conversion.of([-0.000001, 20], 20, halves) is none
 }

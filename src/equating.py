@@ -16,6 +16,7 @@ from statistics import fmean
 from stet import Method
 
 PLACES = 6  # of an Equivalent, in marks.stet
+LIMIT = 1_000_000  # of an Equivalent, on either side of zero
 HALF = Fraction(1, 2)
 
 # Every raw score gets this share of the candidates on top of its own. That's too little to move a
@@ -167,9 +168,9 @@ def score_count(paper):
     return int(paper.max / paper.step) + 1
 
 
-def as_equivalent(score, paper):
-    """Rounds a score, and brings one that's beyond the paper's range to the nearer end."""
-    bounded = min(max(score, 0), Fraction(paper.max))
+def as_equivalent(score, low, high):
+    """Rounds a score, and brings one that's beyond the range to the nearer end."""
+    bounded = min(max(score, low), high)
     return Decimal(round(bounded * 10**PLACES)).scaleb(-PLACES)
 
 
@@ -233,8 +234,9 @@ def follow(chain):
 
     # Each link gets the last one's scores unrounded and unbounded, so errors don't build up.
     stages = []
-    for link in chain:
+    for number, link in enumerate(chain, start=1):
         convert = MATCHERS[link.method](link)
         scores = [convert(score) for score in scores]
-        stages.append([as_equivalent(score, link.target.paper) for score in scores])
+        low, high = (0, Fraction(link.target.paper.max)) if number == len(chain) else (-LIMIT, LIMIT)
+        stages.append([as_equivalent(score, low, high) for score in scores])
     return stages

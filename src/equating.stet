@@ -17,6 +17,7 @@ pub port Equating {
   gap(a: Group, b: Group) readonly -> Hundredths fails glue.LibraryError
 
   // Carries each raw score of the first link's source along the chain. The result has a list for
-  // each link, of what those scores are worth on its target.
+  // each link, of what those scores are worth on its target. Only the last is kept within its
+  // paper's range.
   follow(chain: [Link]) readonly -> List<List<Equivalent>> fails glue.LibraryError
 }

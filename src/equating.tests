@@ -53,10 +53,19 @@ test "a score isn't cut off in the middle of a chain" {
   easy = group(4, [(3, 1, 1)])
   there = Link { method: :mean, source: hard, target: easy }
   back = Link { method: :mean, source: easy, target: hard }
-  expect Equating.follow([there, back]) == [[2, 3, 4, 4, 4], [0, 1, 2, 3, 4]]
+  expect Equating.follow([there, back]) == [[2, 3, 4, 5, 6], [0, 1, 2, 3, 4]]
 }
 
-test "a score isn't rounded in the middle of a chain, and each stage has its own paper's range" {
+test "a score that overshoots a middle paper by millions of marks still comes back" {
+  narrow = group(100, [(50, 0, 1), (51, 1, 1)])
+  wide = group(100_000, [(0, 0, 1), (100_000, 1, 1)])
+  there = Link { method: :linear, source: narrow, target: wide }
+  stages = Equating.follow([there, Link { method: :linear, source: wide, target: narrow }])
+  expect stages[0][1] == -1_000_000 and stages[0][99] == 1_000_000
+  expect stages[1][1] == 1 and stages[1][99] == 99
+}
+
+test "a score isn't rounded in the middle of a chain, and each stage is in its paper's marks" {
   (long, short) = (group(3, [(0, 0, 1)]), group(1, [(0, 0, 1)]))
   there = Link { method: :mean, source: long, target: short }
   onward = Link { method: :mean, source: short, target: group(3000, [(0, 0, 1)]) }

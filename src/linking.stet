@@ -111,7 +111,8 @@ pub spec fn reports_last_stage(plan: Plan, linked: Linked) -> Bool {
   linked.conversion.scale == plan.scale
     and linked.conversion.reported.size == last.equivalents.size
     and every at, score in last.equivalents {
-      plan.scale.is_nearest(linked.conversion.reported[at], score, out_of)
+      0 <= score.units <= out_of.units * 10_000
+        and plan.scale.is_nearest(linked.conversion.reported[at], score, out_of)
     }
 }
 

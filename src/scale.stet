@@ -22,7 +22,7 @@ pub spec fn Scale.is_nearest(self, reported: Marks, score: Equivalent, out_of: M
 // Spreads the reference paper's marks evenly over the scale, and returns the permitted score that's
 // nearest to `score`. A tie goes to the candidate.
 pub fn Scale.report(self, score: Equivalent, out_of: PositiveMarks) -> Marks {
-  require score <= as_equivalent(out_of)
+  require 0 <= score <= as_equivalent(out_of)
   claim @permits(result)
   claim @is_nearest(result, score, out_of)
 
@@ -38,6 +38,6 @@ pub proof fn reporting_keeps_order(
   high: Equivalent,
   out_of: PositiveMarks,
 ) {
-  require low <= high <= as_equivalent(out_of)
+  require 0 <= low <= high <= as_equivalent(out_of)
   claim scale.report(low, out_of) <= scale.report(high, out_of)
 }

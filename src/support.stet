@@ -57,8 +57,8 @@ fn count_close(paper: Paper, by_total: [Size], stage: Stage) -> List<Size> {
   step = as_equivalent(paper.step).units
   reach = max(as_equivalent(paper.max).units / 40, step)
   stage.equivalents.map(score => {
-    first = max(score.units - reach, 0).ceil_div(step)
-    end = min((score.units + reach) / step + 1, by_total.size)
+    first = (score.units - reach).ceil_div(step).clamp(0, by_total.size)
+    end = ((score.units + reach).floor_div(step) + 1).clamp(0, by_total.size)
     proof close_scores_are_a_run(paper, by_total, score, first, end, by_total.size)
     below[end] - below[first]
   })

@@ -85,11 +85,13 @@ spec fn never_falls(rows: [Row]) -> Bool {
   }
 }
 
-// Each row reports the permitted score that's nearest to its own equivalent.
+// Each row's equivalent is within the reference's range, and has the nearest permitted score.
 spec fn is_on_scale(plan: Plan, rows: [Row]) -> Bool {
   out_of = plan.papers[plan.reference].max
   every row in rows {
-    plan.scale.permits(row.reported) and plan.scale.is_nearest(row.reported, row.equivalent, out_of)
+    0 <= row.equivalent.units <= out_of.units * 10_000
+      and plan.scale.permits(row.reported)
+      and plan.scale.is_nearest(row.reported, row.equivalent, out_of)
   }
 }
 

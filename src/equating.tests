@@ -121,6 +121,12 @@ test "every method converts between papers with different steps" {
   expect convert(method, doubles, halves) == [0, 0.5, 1, 1.5, 2]
 }
 
+test "a score that nobody had isn't converted step for step to a longer paper" {
+  short = group(10, [(4, 0, 1), (5, 1, 1), (6, 2, 1)])
+  long = group(40, [(16, 0, 1), (20, 1, 1), (24, 2, 1)])
+  expect convert(:percentile, short, long) == [0, 4, 8, 12, 16, 20, 24, 28, 32, 36, 40]
+}
+
 test "a score beyond a paper's range ranks first or last in the next link" {
   wide = group(4, [(0, 0, 1), (4, 1, 1)])
   stretch = Link { method: :linear, source: group(4, [(1, 0, 1), (3, 1, 1)]), target: wide }

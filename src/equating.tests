@@ -1,4 +1,4 @@
-import ./marks { Hundredths, Marks }
+import ./marks { Hundredths, Marks, PositiveMarks }
 import ./samples { group }
 
 fn convert(method: Method, source: Group, target: Group) -> List<Equivalent> {
@@ -233,6 +233,33 @@ test "on equally hard papers, no mix of candidates changes a score by rank" (
   expect convert(:percentile, weighted(people, a), weighted(people, b)) == unchanged
 }
 
+type Stretch = Int where 1 <= it <= 4
+
+// The same people on a paper that gives `stretch` marks for each of the usual eight.
+fn stretched(people: [Person], stretch: Stretch, step: PositiveMarks) -> Group {
+  rows: List<(Marks, Marks, Size)> =
+    people.map(p => (Hundredths(stretch * p.total()), Hundredths(p.shared), 1))
+  group(Hundredths(8 * stretch), rows, step)
+}
+
+test "nor do the papers' lengths or steps, even where nobody scored" (
+  drawn: List<Person>,
+  from: Stretch,
+  to: Stretch,
+) {
+  steps: List<PositiveMarks> = [1, 0.25]
+  source = stretched(completed(drawn), from, steps[each(0..2)])
+  target = stretched(completed(drawn), to, steps[each(0..2)])
+
+  // A rank covers half a step on each side of its score, so it hides any finer scores there.
+  for at, equivalent in convert(:percentile, source, target) {
+    fair = F64(source.paper.score(at)) * F64(to) / F64(from)
+    half_step = F64(target.paper.step) / 2.0
+    is_hidden = target.tallies.any(tally => 0.0 < (F64(tally.total) - fair).abs() < half_step)
+    expect (F64(equivalent) - fair).abs() < if is_hidden { half_step } else { 0.000001 }
+  }
+}
+
 test "nor does it by means and spreads, if totals rise evenly with shared scores" (
   drawn: List<SharedMarks>,
   rise: SharedMarks,
@@ -251,7 +278,6 @@ test "nor does it by means and spreads, if totals rise evenly with shared scores
 
 type Luck = Int where -2 <= it <= 2
 type Handful = List<(SharedMarks, Luck)> where 1 <= it.size < 100
-type Stretch = Int where 1 <= it <= 4
 
 test "beside a crowd, a handful moves its table only by its average luck" (
   handful: Handful,

@@ -36,7 +36,8 @@
   larger share of marks, and then more candidates. The order of the plan's papers breaks a tie.
 - A link balances both of its groups to the two together, so the larger group counts for more.
 - For percentile ranks, a shared score that only one group has is pooled with the nearest that both
-  have. The distributions aren't smoothed.
+  have. The distributions aren't smoothed. Where nobody scored, a range of scores has one rank, and
+  the one with the nearest share of full marks is used.
 - The mean method stretches scores by the ratio of the papers' full marks. It learns what a shared
   mark is worth from both groups, so a crowd outweighs a handful. If neither group's shared scores
   vary, a shared mark is worth one mark.

@@ -4,7 +4,7 @@ Every method first estimates how both groups together would have scored on each 
 matches those two results. See Kolen and Brennan, Test Equating, Scaling, and Linking, chapters 4
 and 5.
 """
-from bisect import bisect_right
+from bisect import bisect_left, bisect_right
 from collections import Counter
 from decimal import Decimal
 from fractions import Fraction
@@ -18,10 +18,6 @@ from stet import Method
 PLACES = 6  # of an Equivalent, in marks.stet
 LIMIT = 1_000_000  # of an Equivalent, on either side of zero
 HALF = Fraction(1, 2)
-
-# Every raw score gets this share of the candidates on top of its own. That's too little to move a
-# rank, but it gives each rank exactly one score, even where nobody scored.
-TRACE = Fraction(1, 10**15)
 
 
 class Moments:
@@ -67,6 +63,10 @@ def balanced_mean(own, slope, everyone):
     return Fraction(own.total_mean + slope * (everyone.shared_mean - own.shared_mean))
 
 
+def length_ratio(link):
+    return Fraction(link.target.paper.max) / Fraction(link.source.paper.max)
+
+
 def match_means(link):
     """Returns the straight line that matches the means, and allows for the papers' lengths."""
     everyone = Moments([*link.source.tallies, *link.target.tallies])
@@ -74,7 +74,7 @@ def match_means(link):
     source_slope, target_slope = shared_mark_worth(link, source, target)
     source_mean = balanced_mean(source, source_slope, everyone)
     target_mean = balanced_mean(target, target_slope, everyone)
-    stretch = Fraction(link.target.paper.max) / Fraction(link.source.paper.max)
+    stretch = length_ratio(link)
     return lambda score: target_mean + stretch * (score - source_mean)
 
 
@@ -137,8 +137,7 @@ class Distribution:
 
     def __init__(self, paper, shares):
         self.step = Fraction(paper.step)
-        whole = 1 + len(shares) * TRACE
-        self.shares = [(share + TRACE) / whole for share in shares]
+        self.shares = shares
         self.below = list(accumulate(self.shares[:-1], initial=0))
 
     def rank(self, score):
@@ -150,8 +149,17 @@ class Distribution:
             return 1
         return self.below[at] + (position - at) * self.shares[at]
 
-    def score(self, rank):
-        at = bisect_right(self.below, rank) - 1
+    def score(self, rank, near):
+        """Where nobody scored, a range of scores has one rank. This returns the closest to `near`."""
+        score = near
+        if rank > 0:
+            score = max(score, self.score_within(bisect_left(self.below, rank) - 1, rank))
+        if rank < 1:
+            score = min(score, self.score_within(bisect_right(self.below, rank) - 1, rank))
+        return score
+
+    def score_within(self, at, rank):
+        """Returns where the rank falls among the candidates who scored `at` steps."""
         return (at - HALF + (rank - self.below[at]) / self.shares[at]) * self.step
 
 
@@ -161,7 +169,8 @@ def match_ranks(link):
     everyone = band_sizes([*link.source.tallies, *link.target.tallies], bands)
     source = Distribution(link.source.paper, balanced_shares(link.source, everyone, bands))
     target = Distribution(link.target.paper, balanced_shares(link.target, everyone, bands))
-    return lambda score: target.score(source.rank(score))
+    stretch = length_ratio(link)
+    return lambda score: target.score(source.rank(score), near=stretch * score)
 
 
 def score_count(paper):

@@ -28,6 +28,14 @@ test "a file from a Vietnamese spreadsheet is read" {
   expect loaded.group(2, 0).tallies == [Tally { total: 7, shared: 1.25, candidates: 1 }]
 }
 
+test "commas in a block's name don't hide the semicolons" {
+  var exam = samples.four_papers([[0, 1]])
+  exam.shared[0].name = "Câu 1, 2, 3, 4"
+  var loaded = Scores.new(exam)
+  read_into(edit loaded, exam, "paper;total;Câu 1, 2, 3, 4\nA;7,00;1,50\n")
+  expect loaded.group(0, 1).tallies == [Tally { total: 7, shared: 1.5, candidates: 1 }]
+}
+
 test "the header has to match the plan" {
   expect refusal("") == `1: there's no column "paper"`
   expect refusal("paper,Q1\n") == `1: there's no column "total"`

@@ -36,6 +36,31 @@ test "commas in a block's name don't hide the semicolons" {
   expect loaded.group(0, 1).tallies == [Tally { total: 7, shared: 1.5, candidates: 1 }]
 }
 
+table Mark  | char: csv.Separator {
+  comma     | ','
+  semicolon | ';'
+  tab       | '\t'
+  bar       | '|'
+}
+
+test "a file is read whatever separates its cells and the parts of its names" (
+  separator: Mark,
+  in_paper: List<Mark>,
+  in_question: List<Mark>,
+) {
+  paper = "P" + in_paper.map(mark => "{Char(mark.char)} 1").join("")
+  question = "Q" + in_question.map(mark => "{Char(mark.char)} 1").join("")
+  var exam = samples.four_papers([[0, 1]])
+  exam.papers[0].name = paper
+  exam.shared[0].name = question
+
+  var sheet = csv.Writer.for_programs(separator.char), loaded = Scores.new(exam)
+  sheet.write_row([question, "Paper", "total"])
+  sheet.write_row([each("1.5", "1,5"), paper, "7"])
+  read_into(edit loaded, exam, sheet.take_text())
+  expect loaded.group(0, 1).tallies == [Tally { total: 7, shared: 1.5, candidates: 1 }]
+}
+
 test "the header has to match the plan" {
   expect refusal("") == `1: there's no column "paper"`
   expect refusal("paper,Q1\n") == `1: there's no column "total"`

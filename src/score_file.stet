@@ -12,10 +12,12 @@ type Problem { message: Text }
 // Where each value is in a row. A file needs columns only for the questions of its own papers.
 type Columns { paper: Size, total: Size, questions: List<Size?> }
 
+const separators: List<csv.Separator> = [',', ';', '\t', '|']
+
 pub fn read_into(edit scores: Scores, plan: Plan, text: Str) {
   var line: Size = 1
   {
-    var reader = csv.named_reader(text, csv.guess_separator(text))
+    var reader = csv.named_reader(text, find_separator(text))
     reader.rename_columns(unicode.name_key)
     line = reader.line
     columns = find_columns(plan, reader.names)
@@ -30,6 +32,18 @@ pub fn read_into(edit scores: Scores, plan: Plan, text: Str) {
       Problem(problem) => InvalidLine { line, message: problem.message }
     }
   }
+}
+
+// Names and numbers can have commas too, so counting cells may mislead. The right separator is the
+// one that gives the header a column "paper". With none, the guess only helps to word the refusal.
+fn find_separator(text: Str) -> csv.Separator {
+  for separator in separators {
+    var reader = csv.reader(text, separator)
+    _ = reader.next() catch _ { continue }
+    if reader.row.any(name => unicode.name_key(name) == "paper") { return separator }
+  }
+
+  csv.guess_separator(text)
 }
 
 fn find_columns(plan: Plan, names: [Text]) -> Columns {

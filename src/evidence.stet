@@ -32,16 +32,26 @@ pub spec fn describes(evidence: Evidence, a: Group, b: Group, shared_units: Int)
 }
 
 // Python has given this group at least that correlation.
-pub spec fn is_correlated(group: Group, least: Correlation) -> Bool {
+spec fn is_correlated(group: Group, least: Correlation) -> Bool {
   any Equating.correlation(asked) returned found { asked == group and found >= least }
+}
+
+// The correlation is the lower of Python's two, and the gap is Python's for these groups.
+pub spec fn has_pythons_figures(evidence: Evidence, a: Group, b: Group) -> Bool {
+  is_correlated(a, evidence.correlation)
+    and is_correlated(b, evidence.correlation)
+    and (any Equating.correlation(asked) returned found {
+      (asked == a or asked == b) and found == evidence.correlation
+    })
+    and any Equating.gap(first, second) returned found {
+      ((first == a and second == b) or (first == b and second == a)) and found == evidence.gap
+    }
 }
 
 pub fn measure(a: Group, b: Group, shared_marks: Marks) -> Evidence {
   require a.size() > 0, b.size() > 0
   claim if succeeds { describes(result, a, b, shared_marks.units) }
-  claim if succeeds {
-    is_correlated(a, result.correlation) and is_correlated(b, result.correlation)
-  }
+  claim if succeeds { has_pythons_figures(result, a, b) }
 
   Evidence {
     candidates: min(a.size(), b.size()),

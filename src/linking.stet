@@ -2,7 +2,7 @@
 import ./chains { Chain, Hop, have_common_question, is_chain }
 import ./conversion { Conversion }
 import ./equating { Equating, Link }
-import ./evidence { describes, is_correlated }
+import ./evidence { describes, has_pythons_figures }
 import ./marks { Equivalent, as_equivalent }
 import ./methods { choose }
 import ./plan { Plan }
@@ -71,8 +71,7 @@ pub spec fn is_measured(plan: Plan, scores: Scores, hop: Hop) -> Bool {
   source = scores.group(hop.source, hop.target)
   target = scores.group(hop.target, hop.source)
   describes(hop.evidence, source, target, plan.shared_units(hop.source, hop.target))
-    and is_correlated(source, hop.evidence.correlation)
-    and is_correlated(target, hop.evidence.correlation)
+    and has_pythons_figures(hop.evidence, source, target)
 }
 
 // There's a stage for each paper of the chain, and the first has all of the paper's raw scores.

@@ -83,6 +83,13 @@ claim before io.save_or_print(_, _) { tables.build returned _ }
 claim never uses files except [files.read, io.save_or_print]
 
 fn run(options: Options) -> u8 {
+  // The only file that's saved is --out, and a run doesn't succeed without saving it.
+  claim before io.save_or_print(saved, _) {
+    saved is some(path) and identical(path, options.out.path())
+  }
+
+  claim if succeeds { io.save_or_print returned _ }
+
   // The report is printed, and the exit code says whether a paper was left out.
   claim if succeeds {
     any report.write(_, _) returned text { io.write_stdout(text) returned _ }
@@ -113,6 +120,10 @@ fn complain(exit_code: u8, message: Str) -> u8 {
 }
 
 fn main() -> u8 {
+  // The run's exit code is passed on, and a failure can't pass for a success.
+  claim every run(_) returned exit_code { result == exit_code }
+  claim if run failed { result == 1 }
+
   options = cli.read<Options>("equate") catch e { return cli.report(e) }
   run(options) catch e {
     match e {

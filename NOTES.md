@@ -5,7 +5,8 @@
   are rules of thumb, which the exam's owner should confirm before any scores are published.
 - SPEC.md doesn't give the permitted scale. Staff state it, and name one reference paper whose marks
   are spread evenly over it.
-- Do the shared questions count toward a paper's total? I assume that they do.
+- Do the shared questions count toward a paper's total? I assume that they do, so a row with
+  more on them than its total is refused.
 - Should no marks always report as the bottom of the scale, and full marks as the top? I assume not,
   so full marks on an easier paper may report as less than the top.
 - Is it enough to warn when groups differ a lot? Shared questions show only part of a gap in ability,
@@ -13,12 +14,27 @@
   of 10 shrinks to 0.17, and not to zero. The report warns above 0.25 standard deviations.
 - Is it acceptable that the mean and linear methods keep rule 5 only roughly? They assume that totals
   rise evenly with shared scores. Where they don't, the mix of candidates moves scores even between
-  equally hard papers, as from 4 to 3.96 in src/equating.tests. The percentile method has no such
-  error. I assume so, since these two are for evidence that's too thin to fit a curve to.
+  equally hard papers, as from 4 to 3.96 in src/equating.tests. I assume so, since these two are for
+  evidence that's too thin to fit a curve to.
+- Is an overlap of 95% enough for the percentile method? Up to 5% of a sitting may then have shared
+  scores beyond everyone at the other, and they're ranked with its best or worst. In
+  src/equating.tests, 60 of 1,260 candidates get 20 out of 20 on an equally hard paper, and it's
+  converted to 10.43. I assume that real groups of that size tail off more gently. Asking for 100%
+  would prevent it, but then one stray candidate would mean the linear method.
 - Is there evidence too thin for any table? I assume not: one candidate and one shared question get
-  the mean method, and the report shows how little it rests on. Such a table can be absurd: in
-  src/report.tests, two candidates make even full marks report as 0. The report has a caution when a
-  whole table is on one side of a cutoff, but the table is still saved and the exit code is 0.
+  the mean method, and the report shows how little it rests on. A handful's luck then moves their
+  whole table, by about 1 out of 10 for a lone candidate. If the other group is tiny too, or its
+  shared scores don't vary, the table can be absurd: in src/report.tests, two candidates make even
+  full marks report as 0. The report has a caution when a whole table is on one side of a cutoff, but
+  the table is still saved and the exit code is 0. The alternative is a minimum size.
+- Should a chain avoid a tiny sitting? Between chains as rich and as long, the share of marks counts
+  before the candidates, and only on the first link. So thousands can be converted through a sitting
+  of one while a large one was on offer, as in src/chains.tests. Their support shows it. The
+  alternative is to prefer the chain whose smallest group is largest.
+- Should a copy of a score file be refused? It's counted again, which can earn a richer method and
+  hide thin scores. I assume not, since two small rooms' anonymous files can really be the same.
+- Should the report go elsewhere when --out is standard output? Today it follows the tables there,
+  and it's lost if the shell also sends standard output to the file that --out names.
 
 ## Rules that must always hold
 1. A higher raw score never converts to a lower reported score.
@@ -50,7 +66,8 @@
   mean 1200.
 - Names match whatever their case, the spaces around them or the encoding of their accents.
 - One bad row refuses the whole run. That includes a blank for a question that was on the paper, and
-  a total that's impossible with its shared scores. Wholly blank rows are skipped.
+  a total that's impossible with its shared scores. An empty line is skipped, and so is a row with a
+  blank cell for every column.
 - A column that isn't in the plan, a paper with no candidates, a file that's given twice and an
   output that's also an input are refused.
 - The tables begin with a byte-order mark, for Excel. A name that a spreadsheet could run as a

@@ -72,7 +72,7 @@ wrong command line with 2. Invalid input leaves the old tables alone.
 ## The scores
 
 Give one or more UTF-8 CSV files, with a row for each candidate. Leave a question empty, or leave
-out its column, if it wasn't on the paper. Semicolons and decimal commas work too.
+out its column, if it wasn't on the paper. Semicolons, tabs, bars and decimal commas work too.
 
     paper,total,Đại số,Hình học
     Đợt 1,10,3,
@@ -109,7 +109,7 @@ Each is rounded down, so a correlation of 0.696 is shown as 0.69 and doesn't pas
 ## What's proved
 
 The proofs begin with the plan and the counts of candidates, once they've been read, and end with the
-tables that are handed over to be written. They hold whatever Python answers. They're about runs that
+tables that are handed over to be written. They hold whatever Python answers. Most are about runs that
 succeed, and it's only tested that a valid exam's run does.
 
 - In a paper's table, a higher raw score never has a lower reported score. Each raw score has one
@@ -120,12 +120,12 @@ succeed, and it's only tested that a valid exam's run does.
 - A paper's equivalents are what Python answered when it was given that paper's chain, with each
   link's two groups and chosen method. The reference's are its own raw scores.
 - Each link's method follows the table above, and thinner evidence never gets a richer one. Its
-  candidates, marks shared and overlap are the lower of its two papers'. Its correlation is no higher
-  than Python's for either paper.
-- Each row's support is counted as described above, and the row is flagged for a cutoff exactly when
-  it's thin and near that cutoff.
-- The command saves nothing until the tables are built, and doesn't succeed without printing the
-  report.
+  candidates, marks shared and overlap are the lower of its two papers'. Its correlation is the lower
+  of Python's two, and the gap between its groups is Python's.
+- Each row's support is counted as described above, around what Python says that it's worth on each
+  paper of its chain. The row is flagged for a cutoff exactly when it's thin and near that cutoff.
+- The command saves nothing until the tables are built, and no file but `--out`. It doesn't succeed
+  without saving that file and printing the report, and a run that fails exits with 1.
 
 Those are the claims on `tables.build` and in src/main.stet and src/methods.stet. One more proof
 stops at `chains.find`: no paper would have a better chain through another neighbor, in NOTES.md's
@@ -140,10 +140,11 @@ reference's range or are too few or too many, the run fails and saves nothing.
 
 - **Python's statistics,** which are the correlation, the gap between groups and the three methods.
   They're compared with cases worked by hand, and with plain models on generated groups.
-- **Fairness to stronger and weaker sittings.** On equally hard papers, no generated mix of candidates
-  changes a score by the percentile method, nor by the other two where totals rise evenly with shared
-  scores. The built program is also judged on a simulated exam of 1.2 million candidates whose true
-  abilities are known. NOTES.md says where the balance falls short.
+- **Fairness to stronger and weaker sittings.** On equally hard papers whose groups both have every
+  shared score, no generated mix of candidates changes a score by the percentile method, nor by the
+  other two where totals rise evenly with shared scores. Beside a crowd, a small sitting's table moves
+  only by its average luck. The built program is also judged on a simulated exam of 1.2 million
+  candidates whose true abilities are known. NOTES.md says where the balance falls short.
 - **Reading the files and counting their rows, and writing the CSV and the report,** with its
   cautions. Besides examples, the whole command runs on generated exams, and what it saves and prints
   is checked for order, the scale, chains, evidence, support and thin scores.

@@ -48,3 +48,8 @@ test "a larger share of marks doesn't make up for a longer chain or a simpler me
   expect routes([(0, 1, 500), (0, 2, 200), (1, 2, 500)], last_share: 90)[2] == "CA"
   expect routes([(0, 1, 500), (0, 2, 500), (1, 3, 100), (2, 3, 99)], last_share: 90)[3] == "DBA"
 }
+
+// NOTES.md puts this to the owner.
+test "between two chains by the mean method, a larger share wins even with one candidate" {
+  expect routes([(0, 1, 99), (0, 2, 1), (1, 3, 99), (2, 3, 1)], last_share: 21)[3] == "DCA"
+}

@@ -308,6 +308,13 @@ test "if totals rise unevenly with shared scores, a straight line balances group
   expect convert(:percentile, even, stronger) == unchanged
 }
 
+// This is a limit of the percentile method, which NOTES.md puts to the owner.
+test "candidates who outscore the whole other group are ranked with its best" {
+  rows: List<(Marks, Marks, Size)> = [(0, 0, 400), (5, 1, 400), (10, 2, 400)]
+  ahead: List<(Marks, Marks, Size)> = [(20, 4, 60)]
+  expect convert(:percentile, group(20, rows + ahead), group(20, rows))[20] == 10.434783
+}
+
 // The covariance, times twice the square of the number of people. Over pairs, it needs no division.
 fn scatter(people: [Person], x: fn(Person) -> Int, y: fn(Person) -> Int) -> Int {
   people.sum(a => people.sum(b => (x(a) - x(b)) * (y(a) - y(b))))

@@ -63,7 +63,7 @@ wrong command line with 2. Invalid input leaves the old tables alone.
 - Every paper is converted to the `reference`, whose marks are spread evenly over the `scale`.
 - A paper's totals go from 0 to `max`, by 1 unless it has a `step`, such as 0.25.
 - Each entry in `shared` is one question or a block of them, and counts toward its papers' totals.
-  No question may be in two entries.
+  So a row with more on them than its total is refused. No question may be in two entries.
 - `cutoffs` are optional, and are on the scale. A score is near one if it reports within `margin` of
   it (a twentieth of the scale by default), or is one of the two between which the table crosses it.
   If a paper's table never crosses a cutoff, the report has a caution for that.
@@ -106,6 +106,24 @@ Correlation is between totals and shared scores. Overlap is the share of candida
 score somebody on the other paper also got. The report shows the lower of the two papers' figures.
 Each is rounded down, so a correlation of 0.696 is shown as 0.69 and doesn't pass for 0.70.
 
+## Before you publish
+
+- **The thresholds are rules of thumb,** both for the methods and for thin scores.
+- **No marks and full marks needn't report as the scale's ends.** Full marks on an easier paper may
+  report as less than the top.
+- **Unlike groups only get a caution,** when they're more than 0.25 standard deviations apart. Shared
+  questions show only part of a gap in ability, so the stronger group still loses a little. On a
+  simulated exam, an error of about 1.15 out of 10 shrinks to 0.17, and not to zero.
+- **The mean and linear methods balance groups only roughly.** They assume that totals rise evenly
+  with shared scores. Where they don't, the mix of candidates moves scores even between equally hard
+  papers, as from 4 to 3.96.
+- **An overlap below 100% can misplace the best and the worst.** With the percentile method, up to 5%
+  of a sitting may have shared scores beyond everyone at the other, and they're ranked with its best
+  or worst. In a contrived case, 20 out of 20 on an equally hard paper is converted to 10.43.
+- **The report is always on standard output,** so give `--out` a file of its own. With
+  `--out /dev/stdout` the report follows the tables, and it's lost if the shell also sends standard
+  output to the file that `--out` names.
+
 ## What's proved
 
 The proofs begin with the plan and the counts of candidates, once they've been read, and end with the
@@ -144,7 +162,7 @@ reference's range or are too few or too many, the run fails and saves nothing.
   shared score, no generated mix of candidates changes a score by the percentile method, nor by the
   other two where totals rise evenly with shared scores. Beside a crowd, a small sitting's table moves
   only by its average luck. The built program is also judged on a simulated exam of 1.2 million
-  candidates whose true abilities are known. NOTES.md says where the balance falls short.
+  candidates whose true abilities are known. "Before you publish" says where the balance falls short.
 - **Reading the files and counting their rows, and writing the CSV and the report,** with its
   cautions. Besides examples, the whole command runs on generated exams, and what it saves and prints
   is checked for order, the scale, chains, evidence, support and thin scores.

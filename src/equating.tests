@@ -299,7 +299,7 @@ test "beside a crowd, a handful moves its table only by its average luck" (
   }
 }
 
-// This is a limit of any straight line, which NOTES.md puts to the owner.
+// This is a limit of any straight line, which README.md tells the staff.
 test "if totals rise unevenly with shared scores, a straight line balances groups only roughly" {
   // The mean totals are 1.5, 4 and 5. The slope that fits both groups is 16/9.
   people = completed([Person { shared: 0, other: 0 }])
@@ -308,7 +308,7 @@ test "if totals rise unevenly with shared scores, a straight line balances group
   expect convert(:percentile, even, stronger) == unchanged
 }
 
-// This is a limit of the percentile method, which NOTES.md puts to the owner.
+// This is a limit of the percentile method, which README.md tells the staff.
 test "candidates who outscore the whole other group are ranked with its best" {
   rows: List<(Marks, Marks, Size)> = [(0, 0, 400), (5, 1, 400), (10, 2, 400)]
   ahead: List<(Marks, Marks, Size)> = [(20, 4, 60)]

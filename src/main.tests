@@ -141,6 +141,97 @@ test "two runs that save to one file act as if one ran after the other" with sce
   })
 }
 
+// A plan of 20-mark papers, each named by a letter, with A as the reference. Each block of shared
+// questions is named by its papers, and is given with its marks.
+fn lettered_plan(papers: Str, blocks: [(Str, Int)], settings: Str = "") -> Text {
+  listed = papers.char_list().map(name => "\{'name': '{name}', 'max': 20}")
+  shared = blocks.map(((name, marks)) => {
+    on = name.char_list().map(paper => "'{paper}'")
+    "\{'name': '{name}', 'max': {marks}, 'papers': [{on.join(", ")}]}"
+  })
+
+  text = """
+    \{
+      'reference': 'A', 'scale': \{'min': 0, 'max': 10, 'step': 0.5}, {settings}
+      'papers': [{listed.join(", ")}], 'shared': [{shared.join(", ")}]
+    }
+    """
+  text.replace("'", `"`)
+}
+
+const pass_mark = "'cutoffs': [\{'name': 'Pass', 'score': 5, 'margin': 0}], 'min_support': 3,"
+
+// Rows whose shared scores go round from 0 to 4, and stand wherever `cells` has a #. Each shared
+// mark adds three to the lowest total.
+fn sitting(paper: Str, candidates: Size, cells: Str, lowest: Int = 4) -> Text {
+  rows = List.filled_by(candidates, at => {
+    won = [2, 1, 3, 0, 4][at % 5]
+    "{paper},{lowest + 3 * won},{cells.replace("#", "{won}")}\n"
+  })
+
+  rows.join("")
+}
+
+const header_ab = "paper,total,AB\n"
+
+fn with_two_sittings(scene: fn()) {
+  with_exam(() => {
+    write_file("plan", lettered_plan("AB", [("AB", 4)], pass_mark))
+    write_file("a", header_ab + sitting("A", 20, "#"))
+    write_file("b", header_ab + sitting("B", 10, "#", lowest: 2))
+    scene()
+  })
+}
+
+test "a copy of a score file is refused" with scenarios {
+  with_two_sittings(() => {
+    write_file("b (1)", header_ab + sitting("B", 10, "#", lowest: 2))
+    expect_refusal("plan b a 'b (1)' --out out", "b (1) is a copy of b")
+  })
+}
+
+test "a file with another's rows in a different order is counted" with scenarios {
+  with_two_sittings(() => {
+    rows = sitting("B", 10, "#", lowest: 2)
+    write_file("b2", header_ab + rows.lines().reversed().join("\n") + "\n")
+    stdout = """
+      A: the reference
+
+      B -> A
+        Linked to A by the mean method.
+        Evidence: 20 candidates, 20% of marks shared, correlation 1.00, overlap 100%.
+        The linear method would need 100 candidates on each paper.
+
+      No score near a cutoff is supported by fewer than 3 candidates.
+
+      """
+    expect run_command("plan b a b2 --out out") == CommandResult { stdout }
+  })
+}
+
+test "equal files with no candidates aren't copies" with scenarios {
+  empty = header_ab + each("", "\n,,\n")
+  with_two_sittings(() => {
+    write_file("empty1", empty)
+    write_file("empty2", empty)
+    stdout = """
+      A: the reference
+
+      B -> A
+        Linked to A by the mean method.
+        Evidence: 10 candidates, 20% of marks shared, correlation 1.00, overlap 100%.
+        The linear method would need 100 candidates on each paper.
+
+      These scores are near a cutoff, and are supported by fewer than 3 candidates:
+      cutoff    paper  raw  reported  support
+      Pass (5)  B        7       4.5        2
+      Pass (5)  B        8         5        2
+
+      """
+    expect run_command("plan a b empty1 empty2 --out out") == CommandResult { stdout }
+  })
+}
+
 // The proofs begin once the files are read, and end before anything is written. The rest of this
 // file checks the rules from one end to the other, on generated exams.
 data SavedRow {

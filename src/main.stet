@@ -42,7 +42,7 @@ fn read_scores(exam: Plan, files: [cli.File]) -> Scores {
     }
 
     text = io.read_text(file.path())
-    score_file.read_into(edit counted, exam, text) catch e {
+    _ = score_file.read_into(edit counted, exam, text) catch e {
       fail Failure { message: "{file}: line {e.line}: {e.message}" }
     }
   }
@@ -62,6 +62,15 @@ fn build_tables(exam: Plan, counted: Scores) -> Results {
     fail Failure { message }
   }
 }
+
+// Bytes that have added a candidate are never counted again, whichever file they come from.
+claim before score_file.read_into(_, _, text) {
+  every score_file.read_into(_, _, earlier) returned candidates {
+    candidates == 0 or earlier != text
+  }
+}
+
+claim never uses scores.Scores.add except [score_file.read_into]
 
 // The tables are built from the plan and the scores just as they were read.
 claim before tables.build(exam, counted) {

@@ -232,6 +232,45 @@ test "equal files with no candidates aren't copies" with scenarios {
   })
 }
 
+// There are few kinds of room, so that two often have the same file, or nearly.
+type Seats = Int where 0 <= it <= 2
+type Total = Int where 4 <= it <= 5
+type Layout = plain | byte_order_mark | windows_lines | empty_line
+data Room { seats: Seats, total: Total, layout: Layout }
+type Rooms = List<Room> where it.size <= 5
+
+fn Room.score_file(self) -> Text {
+  text = header_ab + "B,{@total},1\n".repeat(@seats)
+  match @layout {
+    :plain => text
+    :byte_order_mark => "\u{feff}{text}"
+    :windows_lines => text.replace("\n", "\r\n")
+    :empty_line => "{text}\n"
+  }
+}
+
+test "every row counts once, unless a file with candidates is a copy" (rooms: Rooms)
+    with scenarios {
+  with_two_sittings(() => {
+    var command = "plan a b --out out", copies = List<Text>()
+    for at, room in rooms {
+      write_file("room{at}", room.score_file())
+      command += " room{at}"
+      if room.seats > 0 and rooms[..at].find(room) is some(first) {
+        copies.push("room{at} is a copy of room{first}")
+      }
+    }
+
+    if copies.first() is some(message) {
+      expect_refusal(command, message)
+    } else {
+      ran = run_command(command)
+      expect ran.exit_code == 0
+      expect ran.stdout.contains("Evidence: {10 + rooms.sum(room => room.seats)} candidates")
+    }
+  })
+}
+
 // The proofs begin once the files are read, and end before anything is written. The rest of this
 // file checks the rules from one end to the other, on generated exams.
 data SavedRow {

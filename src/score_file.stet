@@ -14,8 +14,11 @@ type Columns { paper: Size, total: Size, questions: List<Size?> }
 
 const separators: List<csv.Separator> = [',', ';', '\t', '|']
 
-pub fn read_into(edit scores: Scores, plan: Plan, text: Str) {
-  var line: Size = 1
+// Returns how many candidates the file has.
+pub fn read_into(edit scores: Scores, plan: Plan, text: Str) -> Size {
+  claim if succeeds and result == 0 { identical(scores, old scores) }
+
+  var line: Size = 1, candidates: Size = 0
   {
     var reader = csv.named_reader(text, find_separator(text))
     reader.rename_columns(unicode.name_key)
@@ -25,6 +28,7 @@ pub fn read_into(edit scores: Scores, plan: Plan, text: Str) {
       line = reader.line
       if reader.row.all(cell => cell.is_blank()) { continue }  // A spreadsheet saves these.
       scores.add(read_candidate(plan, columns, reader.row))
+      candidates += 1
     }
   } catch e {
     fail match e {
@@ -32,6 +36,8 @@ pub fn read_into(edit scores: Scores, plan: Plan, text: Str) {
       Problem(problem) => InvalidLine { line, message: problem.message }
     }
   }
+
+  candidates
 }
 
 // Names and numbers can have commas too, so counting cells may mislead. The right separator is the

@@ -4,7 +4,7 @@ import ./scores { Tally }
 fn load(text: Str) -> Scores {
   exam = samples.four_papers([[0, 1, 2], [0, 1]])
   var loaded = Scores.new(exam)
-  read_into(edit loaded, exam, text)
+  _ = read_into(edit loaded, exam, text)
   loaded
 }
 
@@ -32,7 +32,7 @@ test "commas in a block's name don't hide the semicolons" {
   var exam = samples.four_papers([[0, 1]])
   exam.shared[0].name = "Câu 1, 2, 3, 4"
   var loaded = Scores.new(exam)
-  read_into(edit loaded, exam, "paper;total;Câu 1, 2, 3, 4\nA;7,00;1,50\n")
+  _ = read_into(edit loaded, exam, "paper;total;Câu 1, 2, 3, 4\nA;7,00;1,50\n")
   expect loaded.group(0, 1).tallies == [Tally { total: 7, shared: 1.5, candidates: 1 }]
 }
 
@@ -57,7 +57,7 @@ test "a file is read whatever separates its cells and the parts of its names" (
   var sheet = csv.Writer.for_programs(separator.char), loaded = Scores.new(exam)
   sheet.write_row([question, "Paper", "total"])
   sheet.write_row([each("1.5", "1,5"), paper, "7"])
-  read_into(edit loaded, exam, sheet.take_text())
+  _ = read_into(edit loaded, exam, sheet.take_text())
   expect loaded.group(0, 1).tallies == [Tally { total: 7, shared: 1.5, candidates: 1 }]
 }
 

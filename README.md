@@ -79,6 +79,11 @@ out its column, if it wasn't on the paper. Semicolons, tabs, bars and decimal co
     Đợt 2,3,1,1
     Thi bù,12,,1
 
+Two files with exactly the same bytes and at least one candidate are refused, since one may be a copy.
+If two rooms' files really are equal, join them into one file, under one header. Equal rows within a
+file are all counted. So are files that differ at all, which means that a copy isn't caught once it's
+been sorted, edited or saved with other line endings.
+
 ## The tables
 
 There's a row for every raw score of every linked paper.

@@ -81,9 +81,10 @@ pub fn Exam.plan_file(self) -> Text {
   text.replace("'", `"`)
 }
 
-// The candidates are dealt into files 0 and 1, whose columns aren't in the plan's order.
+// The candidates are dealt into files 0 and 1, whose columns aren't in the plan's order. File 1 has
+// an empty line, so that an even deal doesn't make it a copy.
 pub fn Exam.score_file(self, file: Int) -> Text {
-  var text = "Q2,total,Q0,paper,Q1\n"
+  var text = "Q2,total,Q0,paper,Q1\n" + "\n".repeat(file)
   for paper, sitting in @sittings {
     for batch in sitting.batches {
       cells = questions.map(at => if sitting.has_question[at] { "{batch.answers[at]}" } else { "" })

@@ -35,16 +35,27 @@ fn read_plan(file: cli.File) -> Plan {
 
 fn read_scores(exam: Plan, files: [cli.File]) -> Scores {
   var counted = Scores.new(exam)
+  var originals = Map<Text, Size>()  // the position of each file that has a candidate, by its text
   for at, file in files {
+    invariant every score_file.read_into(_, _, earlier) returned added {
+      added == 0 or originals.has(earlier)
+    }
+
     // Counting a file twice would make thin evidence look ample.
     if files[..at].any(earlier => io.is_same_file(earlier.path(), file.path())) {
       fail Failure { message: "{file} is given twice" }
     }
 
     text = io.read_text(file.path())
-    _ = score_file.read_into(edit counted, exam, text) catch e {
+    if originals.get(text) is some(original) {
+      fail Failure { message: "{file} is a copy of {files[original]}" }
+    }
+
+    candidates = score_file.read_into(edit counted, exam, text) catch e {
       fail Failure { message: "{file}: line {e.line}: {e.message}" }
     }
+
+    if candidates > 0 { originals[text] = at }
   }
 
   counted

@@ -13,6 +13,7 @@ const plan_json = """
     "scale": \{"min": 0, "max": 10, "step": 0.5},
     "cutoffs": [\{"name": "Đạt", "score": 5}],
     "min_support": 2,
+    "min_candidates": 1,
     "papers": [\{"name": "A", "max": 4}, \{"name": "B", "max": 4}],
     "shared": [\{"name": "Q", "max": 1, "papers": ["A", "B"]}]
   }

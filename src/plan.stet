@@ -5,6 +5,7 @@ import ./marks { Hundredths, Marks, PositiveMarks, show }
 import ./scale { Scale }
 
 pub type Name = Text where not it.is_blank(), "can't be blank"
+pub type Headcount = Int where it >= 1, "must be at least 1"
 
 // A paper's raw scores run from 0 to `max`, in steps of `step`.
 pub data Paper { name: Name, max: PositiveMarks, step: PositiveMarks = 1 }
@@ -24,6 +25,7 @@ pub data Plan {
   scale: Scale,
   cutoffs: List<Cutoff>,
   min_support: Size,
+  min_candidates: Headcount,  // on each paper of a link
 } where reference < papers.size
 
 pub data InvalidPlan { message: Text }
@@ -36,6 +38,7 @@ data WrittenPlan is Json {
   scale: Scale,
   cutoffs: List<Cutoff> = [],
   min_support: Size = 30,
+  min_candidates: Headcount = 10,
 }
 
 data WrittenQuestion { name: Name, max: PositiveMarks, papers: List<Name> }
@@ -82,6 +85,7 @@ pub fn Plan.read(source: [u8]) -> Plan {
     scale: written.scale,
     cutoffs: written.cutoffs,
     min_support: written.min_support,
+    min_candidates: written.min_candidates,
   }
 
   plan.check_marks()

@@ -16,7 +16,7 @@ fn refusal(before: Str, after: Str) -> Text {
 
 test "a plan is read, with its defaults" {
   plan = Plan.read(sample)
-  expect plan.reference == 1 and plan.min_support == 30
+  expect plan.reference == 1 and plan.min_support == 30 and plan.min_candidates == 10
   expect plan.shared == [Question { name: "C1", max: 8, papers: [0, 1] }]
   expect plan.papers.map(paper => paper.score_count()) == [41, 41]
   expect plan.papers[1].score(3) == 1.5
@@ -48,6 +48,18 @@ test "marks must make sense together" {
   expect refusal(`"min": 0`, `"min": 10`) == `"scale": min must be below max`
   expect refusal("0.5", "3") == `"papers[1]": max must be a whole number of steps`
   expect refusal("0.25", each("0", "-1", "0.125", "1e30")).starts_with(`"scale.step": `)
+}
+
+test "min_candidates may be any whole number from 1 up" {
+  least = each(1, 15, Int.max_value())
+  plan = Plan.read(sample.replace(`"scale"`, "\"min_candidates\": {least}, \"scale\""))
+  expect plan.min_candidates == least
+}
+
+test "any other min_candidates is refused by name" {
+  value = each("0", "-1", "2.5", `"10"`, "null", "true", "[10]")
+  expect refusal(`"scale"`, "\"min_candidates\": {value}, \"scale\"")
+    .starts_with(`"min_candidates": `)
 }
 
 test "a misspelled setting isn't ignored" { expect refusal("cutoffs", "cutofs").contains("cutofs") }

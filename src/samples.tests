@@ -5,7 +5,7 @@ import ./scale { Scale }
 import ./scores { Candidate, Group, Scores, Tally }
 
 // Papers A to D have ten marks each, and A is the reference. Questions Q1, Q2 and so on are worth
-// two marks each, and are on the papers that `sharing` lists.
+// two marks each, and are on the papers that `sharing` lists. One candidate is enough for a link.
 pub fn four_papers(sharing: [List<Size>]) -> Plan {
   Plan {
     papers: ["A", "B", "C", "D"].map(name => Paper { name, max: 10 }),
@@ -18,6 +18,7 @@ pub fn four_papers(sharing: [List<Size>]) -> Plan {
     scale: Scale { min: 0, max: 10, step: 0.25 },
     cutoffs: [],
     min_support: 30,
+    min_candidates: 1,
   }
 }
 

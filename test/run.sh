@@ -5,6 +5,7 @@ cat > plan.json <<'END'
 {
   "reference": "A",
   "scale": {"min": 0, "max": 10, "step": 0.5},
+  "min_candidates": 1,
   "papers": [{"name": "A", "max": 4}, {"name": "B", "max": 4}],
   "shared": [{"name": "Q", "max": 1, "papers": ["A", "B"]}]
 }

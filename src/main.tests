@@ -272,6 +272,82 @@ test "every row counts once, unless a file with candidates is a copy" (rooms: Ro
   })
 }
 
+test "a lone candidate gets no table, unless the plan allows it" with scenarios {
+  total = each(3, 10, 18)
+  with_two_sittings(() => {
+    write_file("b", header_ab + "B,{total},3\n")
+    expect run_command("plan a b --out out").exit_code == 3
+    expect saved_papers() == ["A"]
+    write_file("plan", lettered_plan("AB", [("AB", 4)], "'min_candidates': 1,"))
+    expect run_command("plan a b --out out").exit_code == 0
+    expect saved_papers() == ["A", "B"]
+  })
+}
+
+fn saved_papers() -> List<Text> { Set.of(saved_rows().map(row => row.paper)).keys() }
+
+test "no chain starts from a small group or passes through one" with scenarios {
+  with_exam(() => {
+    write_file("plan", lettered_plan("ABCDE", [("AB", 4), ("BD", 4), ("AE", 4)]))
+    rows = [
+      sitting("A", 20, "#,,#"),
+      sitting("B", 9, "#,#,"),
+      sitting("C", 1, ",,"),
+      sitting("D", 20, ",#,"),
+      sitting("E", 10, ",,#"),
+    ]
+    write_file("all", "paper,total,AB,BD,AE\n" + rows.join(""))
+    stdout = """
+      A: the reference
+
+      E -> A
+        Linked to A by the mean method.
+        Evidence: 10 candidates, 20% of marks shared, correlation 1.00, overlap 100%.
+        The linear method would need 100 candidates on each paper.
+
+      B: NOT LINKED. Every chain to the reference has a paper with fewer than 10 candidates.
+
+      C: NOT LINKED. No chain of shared questions leads to the reference.
+
+      D: NOT LINKED. Every chain to the reference has a paper with fewer than 10 candidates.
+
+      The plan has no cutoffs to check.
+
+      """
+    expect run_command("plan all --out out")
+      == CommandResult { exit_code: 3, stdout, stderr: "equate: 3 papers couldn't be linked\n" }
+    expect saved_papers() == ["A", "E"]
+  })
+}
+
+test "a small reference keeps its own table, but no chain ends there" with scenarios {
+  with_exam(() => {
+    write_file("plan", lettered_plan("AB", [("AB", 4)], "{pass_mark} 'min_candidates': 15,"))
+    write_file("all", header_ab + sitting("A", 10, "#") + sitting("B", 20, "#", lowest: 2))
+    stdout = """
+      A: the reference
+
+      B: NOT LINKED. Every chain to the reference has a paper with fewer than 15 candidates.
+
+      These scores are near a cutoff, and are supported by fewer than 3 candidates:
+      cutoff    paper  raw  reported  support
+      Pass (5)  A        9       4.5        2
+      Pass (5)  A       10         5        2
+
+      """
+    expect run_command("plan all --out out")
+      == CommandResult { exit_code: 3, stdout, stderr: "equate: 1 paper couldn't be linked\n" }
+    expect saved_papers() == ["A"]
+  })
+}
+
+test "a minimum of no candidates is refused" with scenarios {
+  with_two_sittings(() => {
+    write_file("plan", lettered_plan("AB", [("AB", 4)], "'min_candidates': 0,"))
+    expect_refusal("plan a b --out out", `plan: "min_candidates": must be at least 1`)
+  })
+}
+
 // The proofs begin once the files are read, and end before anything is written. The rest of this
 // file checks the rules from one end to the other, on generated exams.
 data SavedRow {
@@ -284,6 +360,10 @@ data SavedRow {
 }
 
 SavedRow is csv.Csv
+
+fn saved_rows() -> List<SavedRow> {
+  csv.decode<SavedRow>(read_file("out") else panic("the tables are saved"), ',')
+}
 
 fn expect_conversion(exam: Exam, paper: Int, rows: [SavedRow]) {
   (length, scale) = (exam.sittings[paper].length, exam.scale)
@@ -346,7 +426,7 @@ test "the saved tables and the report keep the rules for any exam" (exam: Exam) 
     expect ran.exit_code
       == if exam_model.papers.all(paper => exam.has_chain(paper)) { 0 } else { 3 }
 
-    saved = csv.decode<SavedRow>(read_file("out") else panic("the tables are saved"), ',')
+    saved = saved_rows()
     for paper in exam_model.papers {
       rows = saved.filter(row => row.paper == "P{paper}")
       if exam.has_chain(paper) {

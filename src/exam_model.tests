@@ -52,7 +52,7 @@ fn Exam.margin(self, cutoff: Int) -> Hundredths? {
   @cutoffs[cutoff].margin.map(parts => (@scale.max - @scale.min).div(50, :down) * parts)
 }
 
-pub fn Exam.plan_file(self) -> Text {
+pub fn Exam.plan_file(self, minimum: Int) -> Text {
   listed = papers.map(paper => {
     length = @sittings[paper].length
     "\{'name': 'P{paper}', 'max': {length.max}, 'step': {length.step}}"
@@ -73,6 +73,7 @@ pub fn Exam.plan_file(self) -> Text {
     \{
       'reference': 'P{@reference}',
       'scale': \{'min': {@scale.min}, 'max': {@scale.max}, 'step': {@scale.step}},
+      'min_candidates': {minimum},
       'papers': [{listed.join(", ")}],
       'shared': [{shared.join(", ")}],
       'cutoffs': [{cutoffs.join(", ")}]
@@ -112,10 +113,15 @@ fn Exam.count(self, paper: Int, is_counted: fn(Batch) -> Bool) -> Int {
   @sittings[paper].batches.filter(is_counted).sum(batch => batch.crowd.size)
 }
 
-pub fn Exam.has_chain(self, paper: Int, hops: Int = 3) -> Bool {
-  paper == @reference
-    or (hops > 0
-      and papers.any(next => @common(paper, next).size > 0 and @has_chain(next, hops - 1)))
+pub fn Exam.candidates(self, paper: Int) -> Int { @count(paper, _ => true) }
+
+pub fn Exam.has_chain(self, paper: Int, minimum: Int, hops: Int = 3) -> Bool {
+  if paper == @reference { return true }
+  hops > 0 and @candidates(paper) >= minimum and papers.any(next => {
+    @common(paper, next).size > 0
+      and @candidates(next) >= minimum
+      and @has_chain(next, minimum, hops - 1)
+  })
 }
 
 // How many of the paper's candidates scored close to `score`, which is in millionths of a mark.
@@ -136,7 +142,7 @@ pub fn Exam.is_near(self, cutoff: Int, reported: [Hundredths], at: Int) -> Bool 
 // Returns the candidates, the percent of marks shared and the overlap, on `paper`'s side of a link.
 pub fn Exam.evidence(self, paper: Int, other: Int) -> (Int, Int, Int) {
   both = @common(paper, other)
-  size = @count(paper, _ => true)
+  size = @candidates(paper)
   theirs = @sittings[other].batches.map(batch => batch.won(both))
   matched = @count(paper, batch => theirs.has(batch.won(both)))
   (size, 200 * both.size / @sittings[paper].length.max, 100 * matched / size)

@@ -2,7 +2,7 @@
 import ./chains { Chain, Hop, have_common_question, is_chain }
 import ./conversion { Conversion }
 import ./equating { Equating, Link }
-import ./evidence { describes, has_pythons_figures }
+import ./evidence { describes, has_pythons_figures, head_count }
 import ./marks { Equivalent, as_equivalent }
 import ./methods { choose }
 import ./plan { Plan }
@@ -72,6 +72,11 @@ pub spec fn is_measured(plan: Plan, scores: Scores, hop: Hop) -> Bool {
   target = scores.group(hop.target, hop.source)
   describes(hop.evidence, source, target, plan.shared_units(hop.source, hop.target))
     and has_pythons_figures(hop.evidence, source, target)
+}
+
+pub spec fn have_enough_candidates(plan: Plan, scores: Scores, a: Size, b: Size) -> Bool {
+  head_count(scores.group(a, b)) >= plan.min_candidates
+    and head_count(scores.group(b, a)) >= plan.min_candidates
 }
 
 // There's a stage for each paper of the chain, and the first has all of the paper's raw scores.

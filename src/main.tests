@@ -417,25 +417,48 @@ fn reported_route(exam: Exam, paper: Int, printed: Str) -> List<Int> {
   route
 }
 
-test "the saved tables and the report keep the rules for any exam" (exam: Exam) with scenarios {
-  with_exam(() => {
-    write_file("plan", exam.plan_file())
-    write_file("a", exam.score_file(0))
-    write_file("b", exam.score_file(1))
-    ran = run_command("plan a b --out out")
-    expect ran.exit_code
-      == if exam_model.papers.all(paper => exam.has_chain(paper)) { 0 } else { 3 }
+fn expect_the_rules(exam: Exam, minimum: Int) {
+  write_file("plan", exam.plan_file(minimum))
+  write_file("a", exam.score_file(0))
+  write_file("b", exam.score_file(1))
+  ran = run_command("plan a b --out out")
+  expect ran.exit_code
+    == if exam_model.papers.all(paper => exam.has_chain(paper, minimum)) { 0 } else { 3 }
 
-    saved = saved_rows()
-    for paper in exam_model.papers {
-      rows = saved.filter(row => row.paper == "P{paper}")
-      if exam.has_chain(paper) {
-        expect_conversion(exam, paper, rows)
-        expect_support(exam, reported_route(exam, paper, ran.stdout), rows)
-        expect_thin_scores(exam, rows, ran.stdout)
+  saved = saved_rows()
+  var left_out = List<Text>()
+  for paper in exam_model.papers {
+    rows = saved.filter(row => row.paper == "P{paper}")
+    if exam.has_chain(paper, minimum) {
+      route = reported_route(exam, paper, ran.stdout)
+      expect paper == exam.reference or route.all(stop => exam.candidates(stop) >= minimum)
+      expect_conversion(exam, paper, rows)
+      expect_support(exam, route, rows)
+      expect_thin_scores(exam, rows, ran.stdout)
+    } else {
+      expect rows.is_empty()
+      reason = if exam.has_chain(paper, 0) {
+        "Every chain to the reference has a paper with fewer than {minimum} candidates."
       } else {
-        expect rows.is_empty() and ran.stdout.contains("P{paper}: NOT LINKED.")
+        "No chain of shared questions leads to the reference."
       }
+
+      left_out.push("P{paper}: NOT LINKED. {reason}")
     }
-  })
+  }
+
+  expect ran.stdout.contains(left_out.join("\n\n"))
+  expect ran.stdout.count("NOT LINKED") == left_out.size
+}
+
+test "the saved tables and the report keep the rules for any exam" (exam: Exam) with scenarios {
+  with_exam(() => expect_the_rules(exam, 1))
+}
+
+test "the rules hold when a group only just meets the minimum, or only just misses it" (
+  exam: Exam,
+  paper: exam_model.PaperNumber,
+  is_short: Bool,
+) with scenarios {
+  with_exam(() => expect_the_rules(exam, exam.candidates(paper) + if is_short { 1 } else { 0 }))
 }

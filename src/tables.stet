@@ -1,7 +1,10 @@
 // The finished tables, and the CSV file that holds them.
 import csv
 import ./chains { Chain, have_common_question, is_chain }
-import ./linking { Linked, Stage, are_stages, came_from_python, is_measured, reports_last_stage }
+import ./linking {
+  Linked, Stage, are_stages, came_from_python, have_enough_candidates, is_measured,
+  reports_last_stage,
+}
 import ./marks { Equivalent, Marks, show }
 import ./plan { Paper, Plan }
 import ./scores { Scores }
@@ -70,6 +73,7 @@ pub spec fn keeps_the_rules(plan: Plan, scores: Scores, table: Table) -> Bool {
     and is_on_scale(plan, table.rows)
     and is_chain(plan, table.paper, table.chain)
     and (every hop in table.chain { is_measured(plan, scores, hop) })
+    and (every hop in table.chain { have_enough_candidates(plan, scores, hop.source, hop.target) })
     and are_stages(plan, table.paper, table.chain, table.stages)
     and came_from_python(scores, table.chain, table.stages)
     and shows_its_stages(plan, scores, table)

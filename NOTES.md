@@ -36,6 +36,8 @@ None.
   that's well beyond a middle paper's range has no support.
 - The gap between two groups is rounded up to a hundredth of a standard deviation.
 - The reference's own scores can be thin too.
+- `min_candidates` and `min_support` are written without a decimal point, so 10.0 is refused. The
+  report writes counts with commas, as in "fewer than 1,000 candidates".
 - Marks run from 0 to 100,000, with at most two decimals. In a CSV, 1.200 is refused, since it may
   mean 1200.
 - Names match whatever their case, the spaces around them or the encoding of their accents.

@@ -68,6 +68,9 @@ wrong command line with 2. Invalid input leaves the old tables alone.
   it (a twentieth of the scale by default), or is one of the two between which the table crosses it.
   If a paper's table never crosses a cutoff, the report has a caution for that.
 - A score is thin if its support is below `min_support`, which is 30 by default.
+- A link needs `min_candidates` on each of its two papers. That's a whole number of at least 1, and
+  is 10 by default. No chain starts from, passes through or ends at a smaller group, so a paper takes
+  another chain or has no table, and the report says why. The reference always has its own table.
 
 ## The scores
 
@@ -99,13 +102,13 @@ Close is within a fortieth of that paper's marks, or one step if that's more. Fo
 
 ## The methods
 
-Each link uses the first method whose needs both papers meet.
+Each link has at least `min_candidates` on both papers, and uses the first method whose needs both meet.
 
 | Method | Matches | Candidates | Marks shared | Correlation | Overlap |
 |-|-|-:|-:|-:|-:|
 | percentile | percentile ranks (frequency estimation) | 1,000 | 20% | 0.70 | 95% |
 | linear | means and spreads (Tucker) | 100 | 10% | 0.50 | any |
-| mean | means (one slope for both groups) | 1 | one question | any | any |
+| mean | means (one slope for both groups) | any | one question | any | any |
 
 Correlation is between totals and shared scores. Overlap is the share of candidates whose shared
 score somebody on the other paper also got. The report shows the lower of the two papers' figures.
@@ -114,6 +117,11 @@ Each is rounded down, so a correlation of 0.696 is shown as 0.69 and doesn't pas
 ## Before you publish
 
 - **The thresholds are rules of thumb,** both for the methods and for thin scores.
+- **Setting `min_candidates` to 1 risks tables that mean nothing.** A sitting's average is placed by
+  its shared questions alone, so a lone candidate gets the same score whatever their total. A
+  handful's luck moves their whole table, and two candidates can make even full marks report as 0. The
+  tables are still saved, and the exit code is 0. Ten candidates make this less likely, but can't rule
+  it out, so read the report's evidence and cautions.
 - **No marks and full marks needn't report as the scale's ends.** Full marks on an easier paper may
   report as less than the top.
 - **Unlike groups only get a caution,** when they're more than 0.25 standard deviations apart. Shared

@@ -126,15 +126,39 @@ fn preference(chain: [Hop]) -> (Int, Int, Int, Int) {
   (simplest, -chain.size, chain[0].evidence.shared, chain[0].evidence.candidates)
 }
 
-// However the papers are split in two, if no question is on both sides then no chain crosses over.
-pub proof fn chains_never_cross_a_gap(plan: Plan, side: Set<Size>, paper: Size, hops: [Hop]) {
-  require is_chain(plan, paper, hops)
-  require every question in plan.shared {
+// No question is on both one of these papers and one of the rest.
+pub spec fn is_cut_off(plan: Plan, side: Set<Size>) -> Bool {
+  every question in plan.shared {
     every a in question.papers {
       every b in question.papers { side.has(a) == side.has(b) }
     }
   }
+}
 
+// Returns the papers from which shared questions lead to the reference, however few sat them.
+pub fn connected_papers(plan: Plan) -> Set<Size> {
+  // They're the fewest papers that include the reference and are cut off from the rest.
+  claim result.has(plan.reference) and is_cut_off(plan, result)
+  claim every side: Set<Size> {
+    if side.has(plan.reference) and is_cut_off(plan, side) { side.has_all(result) }
+  }
+
+  var reached = Set<Size>()
+  reached.add(plan.reference)
+  loop {
+    bridge = plan.shared.first_where(question => {
+      question.papers.any(paper => reached.has(paper))
+        and question.papers.any(paper => not reached.has(paper))
+    }) else return reached
+
+    reached.extend(bridge.papers)
+  }
+}
+
+// However the papers are split in two, if no question is on both sides then no chain crosses over.
+pub proof fn chains_never_cross_a_gap(plan: Plan, side: Set<Size>, paper: Size, hops: [Hop]) {
+  require is_chain(plan, paper, hops)
+  require is_cut_off(plan, side)
   claim side.has(paper) == side.has(plan.reference)
 
   if hops.size > 0 {

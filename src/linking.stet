@@ -34,7 +34,7 @@ pub fn link_all(plan: Plan, scores: Scores) -> List<Linked?> {
   claim if succeeds {
     every a in 0..plan.papers.size {
       every b in 0..a {
-        if have_common_question(plan, a, b) { (result[a] is none) == (result[b] is none) }
+        if can_link(plan, scores, a, b) { (result[a] is none) == (result[b] is none) }
       }
     }
   }
@@ -61,6 +61,7 @@ pub fn link_all(plan: Plan, scores: Scores) -> List<Linked?> {
 pub spec fn is_sound(plan: Plan, scores: Scores, paper: Size, linked: Linked) -> Bool {
   is_chain(plan, paper, linked.chain)
     and (every hop in linked.chain { is_measured(plan, scores, hop) })
+    and (every hop in linked.chain { have_enough_candidates(plan, scores, hop.source, hop.target) })
     and are_stages(plan, paper, linked.chain, linked.stages)
     and came_from_python(scores, linked.chain, linked.stages)
     and reports_last_stage(plan, linked)
@@ -77,6 +78,10 @@ pub spec fn is_measured(plan: Plan, scores: Scores, hop: Hop) -> Bool {
 pub spec fn have_enough_candidates(plan: Plan, scores: Scores, a: Size, b: Size) -> Bool {
   head_count(scores.group(a, b)) >= plan.min_candidates
     and head_count(scores.group(b, a)) >= plan.min_candidates
+}
+
+pub spec fn can_link(plan: Plan, scores: Scores, a: Size, b: Size) -> Bool {
+  have_common_question(plan, a, b) and have_enough_candidates(plan, scores, a, b)
 }
 
 // There's a stage for each paper of the chain, and the first has all of the paper's raw scores.
@@ -120,9 +125,9 @@ pub spec fn reports_last_stage(plan: Plan, linked: Linked) -> Bool {
     }
 }
 
-// If the two papers have a question in common, there's a hop each way between them.
-spec fn covers(plan: Plan, hops: [Hop], a: Size, b: Size) -> Bool {
-  if have_common_question(plan, a, b) {
+// If the two papers can be linked, there's a hop each way between them.
+spec fn covers(plan: Plan, scores: Scores, hops: [Hop], a: Size, b: Size) -> Bool {
+  if can_link(plan, scores, a, b) {
     (any hop in hops { hop.source == a and hop.target == b })
       and (any hop in hops { hop.source == b and hop.target == a })
   } else {
@@ -133,13 +138,13 @@ spec fn covers(plan: Plan, hops: [Hop], a: Size, b: Size) -> Bool {
 fn possible_hops(plan: Plan, scores: Scores) -> List<Hop> {
   claim if succeeds {
     every hop in result {
-      have_common_question(plan, hop.source, hop.target) and is_measured(plan, scores, hop)
+      can_link(plan, scores, hop.source, hop.target) and is_measured(plan, scores, hop)
     }
   }
 
   claim if succeeds {
     every a in 0..plan.papers.size {
-      every b in 0..a { covers(plan, result, a, b) }
+      every b in 0..a { covers(plan, scores, result, a, b) }
     }
   }
 
@@ -149,13 +154,15 @@ fn possible_hops(plan: Plan, scores: Scores) -> List<Hop> {
 
     for b in 0..a {
       invariant every done in 0..a {
-        every other in 0..done { covers(plan, hops, done, other) }
+        every other in 0..done { covers(plan, scores, hops, done, other) }
       }
 
+      invariant every other in 0..b { covers(plan, scores, hops, a, other) }
       invariant every hop in hops { is_measured(plan, scores, hop) }
 
       if not plan.shared.any(question => question.is_on(a) and question.is_on(b)) { continue }
       measured = evidence.measure(scores.group(a, b), scores.group(b, a), plan.shared_marks(a, b))
+      if measured.candidates < plan.min_candidates { continue }
       prove is_measured(plan, scores, Hop { source: a, target: b, evidence: measured })
       prove is_measured(plan, scores, Hop { source: b, target: a, evidence: measured })
       hops.push(Hop { source: a, target: b, evidence: measured })

@@ -40,8 +40,15 @@ test "a tie between chains goes to the earlier paper, whatever the order of the 
   expect entries[2]?.chain[0].target == 1
 }
 
+test "a paper takes another chain when one has too small a group" {
+  exam = Plan { ..four_papers([[0, 1], [0, 3], [1, 2], [1, 2], [3, 2]]), min_candidates: 150 }
+  entries = link_all(exam, like_groups(exam, [(0, 5, 150), (1, 5, 149), (2, 5, 150), (3, 5, 150)]))
+  expect entries[1] is none
+  expect entries[2]?.chain[0].target == 3
+}
+
 test "a paper that nobody sat is refused" {
-  exam = four_papers([[0, 1]])
+  exam = Plan { ..four_papers([[0, 1]]), min_candidates: each(1, 10) }
   expect link_all(exam, like_groups(exam, [(0, 6, 1)])) fails LinkingError.no_candidates("B")
 }
 

@@ -9,9 +9,16 @@ import ./tables { Results, Table }
 
 pub fn write(plan: Plan, results: Results) -> Text {
   var sections = results.tables.map(table => describe_table(plan, table))
+  connected = chains.connected_papers(plan)
   for paper in results.unlinked {
-    name = plan.papers[paper].name
-    sections.push(line("{name}: NOT LINKED. No chain of shared questions leads to the reference."))
+    reason = if connected.has(paper) {
+      minimum = plan.min_candidates.with_noun("candidate")
+      "Every chain to the reference has a paper with fewer than {minimum}."
+    } else {
+      "No chain of shared questions leads to the reference."
+    }
+
+    sections.push(line("{plan.papers[paper].name}: NOT LINKED. {reason}"))
   }
 
   sections.push(describe_thin_scores(plan, results.tables))

@@ -1,8 +1,8 @@
 // The finished tables, and the CSV file that holds them.
 import csv
-import ./chains { Chain, have_common_question, is_chain }
+import ./chains { Chain, is_chain }
 import ./linking {
-  Linked, Stage, are_stages, came_from_python, have_enough_candidates, is_measured,
+  Linked, Stage, are_stages, came_from_python, can_link, have_enough_candidates, is_measured,
   reports_last_stage,
 }
 import ./marks { Equivalent, Marks, show }
@@ -39,7 +39,7 @@ pub fn build(plan: Plan, scores: Scores) -> Results {
   claim if succeeds {
     not result.unlinked.has(plan.reference) and every a in 0..plan.papers.size {
       every b in 0..a {
-        if have_common_question(plan, a, b) { result.unlinked.has(a) == result.unlinked.has(b) }
+        if can_link(plan, scores, a, b) { result.unlinked.has(a) == result.unlinked.has(b) }
       }
     }
   }

@@ -3,9 +3,12 @@ import ./methods { Evidence, Method, choose }
 import ./plan { Plan }
 
 // One step from a paper to another, with the evidence for linking them.
-pub data Hop { source: Size, target: Size, evidence: Evidence }
+pub data Hop { source: Size, target: Size, target_candidates: Size, evidence: Evidence }
 
 pub type Chain = List<Hop>
+
+// When chains are compared, a larger group than this counts for no more.
+const ample_group = 100
 
 pub fn Hop.method(self) -> Method { choose(@evidence) }
 
@@ -33,14 +36,24 @@ spec fn richness(hops: [Hop]) -> Int {
   2
 }
 
-// A richer chain is better than another whatever their first hops, and so is a shorter one as rich.
+// A richer chain is better than another whatever their groups, and so is a shorter one as rich.
 spec fn outranks(a: [Hop], b: [Hop]) -> Bool {
   richness(a) > richness(b) or (richness(a) == richness(b) and a.size < b.size)
+}
+
+// `b` leads to a group of under 100, and every group that `a` leads to is larger than that one.
+spec fn has_larger_groups(a: [Hop], b: [Hop]) -> Bool {
+  any small in b {
+    small.target_candidates < 100
+      and every hop in a { hop.target_candidates > small.target_candidates }
+  }
 }
 
 spec fn is_better(a: [Hop], b: [Hop]) -> Bool {
   if outranks(a, b) { return true }
   if outranks(b, a) or a.size == 0 { return false }
+  if has_larger_groups(a, b) { return true }
+  if has_larger_groups(b, a) { return false }
   (ours, theirs) = (a[0].evidence, b[0].evidence)
   ours.shared > theirs.shared
     or (ours.shared == theirs.shared and ours.candidates > theirs.candidates)
@@ -118,12 +131,14 @@ fn extended(chains: [Chain?], hop: Hop) -> Chain {
   chain
 }
 
-// A chain is only as good as its simplest method, and each further hop adds error.
-fn preference(chain: [Hop]) -> (Int, Int, Int, Int) {
+// A chain is only as good as its simplest method, and each further hop or small group adds error.
+fn preference(chain: [Hop]) -> (Int, Int, Int, Int, Int) {
   claim result.0 == richness(chain)
 
   simplest = chain.map(hop => Int(hop.method())).min() else panic("the chain has a hop")
-  (simplest, -chain.size, chain[0].evidence.shared, chain[0].evidence.candidates)
+  smallest = chain.map(hop => hop.target_candidates).min() else panic("the chain has a hop")
+  first = chain[0].evidence
+  (simplest, -chain.size, min(smallest, ample_group), first.shared, first.candidates)
 }
 
 // No question is on both one of these papers and one of the rest.

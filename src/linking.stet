@@ -73,6 +73,7 @@ pub spec fn is_measured(plan: Plan, scores: Scores, hop: Hop) -> Bool {
   target = scores.group(hop.target, hop.source)
   describes(hop.evidence, source, target, plan.shared_units(hop.source, hop.target))
     and has_pythons_figures(hop.evidence, source, target)
+    and hop.target_candidates == head_count(target)
 }
 
 pub spec fn have_enough_candidates(plan: Plan, scores: Scores, a: Size, b: Size) -> Bool {
@@ -161,12 +162,15 @@ fn possible_hops(plan: Plan, scores: Scores) -> List<Hop> {
       invariant every hop in hops { is_measured(plan, scores, hop) }
 
       if not plan.shared.any(question => question.is_on(a) and question.is_on(b)) { continue }
-      measured = evidence.measure(scores.group(a, b), scores.group(b, a), plan.shared_marks(a, b))
+      (sat_a, sat_b) = (scores.group(a, b), scores.group(b, a))
+      measured = evidence.measure(sat_a, sat_b, plan.shared_marks(a, b))
       if measured.candidates < plan.min_candidates { continue }
-      prove is_measured(plan, scores, Hop { source: a, target: b, evidence: measured })
-      prove is_measured(plan, scores, Hop { source: b, target: a, evidence: measured })
-      hops.push(Hop { source: a, target: b, evidence: measured })
-      hops.push(Hop { source: b, target: a, evidence: measured })
+      there = Hop { source: a, target: b, target_candidates: sat_b.size(), evidence: measured }
+      back = Hop { source: b, target: a, target_candidates: sat_a.size(), evidence: measured }
+      prove is_measured(plan, scores, there)
+      prove is_measured(plan, scores, back)
+      hops.push(there)
+      hops.push(back)
     }
   }
 

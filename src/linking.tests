@@ -1,4 +1,5 @@
 import ./marks { Hundredths, Marks }
+import ./plan { Paper }
 import ./samples { four_papers, like_groups, scored }
 import ./scores { Candidate }
 
@@ -45,6 +46,30 @@ test "a paper takes another chain when one has too small a group" {
   entries = link_all(exam, like_groups(exam, [(0, 5, 150), (1, 5, 149), (2, 5, 150), (3, 5, 150)]))
   expect entries[1] is none
   expect entries[2]?.chain[0].target == 3
+}
+
+table Turnout     | size: Size {
+  least           | 10
+  middling        | 50
+  nearly_ample    | 99
+  ample           | 100
+  more_than_ample | 101
+}
+
+test "the smallest group counts wherever it is on a chain, but for the paper's own" (
+  turnouts: [Turnout; 6],
+  first_shares_more: Bool,
+) {
+  // Paper 5 has two chains by the mean method: through 3 and 1, and through 4 and 2.
+  sharing_more: Size = if first_shares_more { 3 } else { 4 }
+  var exam = four_papers([[0, 1], [1, 3], [3, 5], [0, 2], [2, 4], [4, 5], [sharing_more, 5]])
+  for name in ["E", "F"] { exam.papers.push(Paper { name, max: 10 }) }
+  rows: List<(Size, Size, Size)> = List.filled_by(6, paper => (paper, 5, turnouts[paper].size))
+
+  first = min(min(turnouts[3].size, turnouts[1].size), min(turnouts[0].size, 100))
+  second = min(min(turnouts[4].size, turnouts[2].size), min(turnouts[0].size, 100))
+  expected = if first > second { 3 } else if second > first { 4 } else { sharing_more }
+  expect link_all(exam, like_groups(exam, rows))[5]?.chain[0].target == expected
 }
 
 test "a paper that nobody sat is refused" {

@@ -348,6 +348,73 @@ test "a minimum of no candidates is refused" with scenarios {
   })
 }
 
+// C can be converted through B or D, and shares one more mark with B.
+fn run_two_ways_round(a: Size, b: Size, c: Size, d: Size, settings: Str = "") -> CommandResult {
+  write_file("plan", lettered_plan("ABCD", [("AB", 4), ("AD", 4), ("BC", 5), ("CD", 4)], settings))
+  rows = [
+    sitting("A", a, "#,#,,"),
+    sitting("B", b, "#,,#,"),
+    sitting("C", c, ",,#,#"),
+    sitting("D", d, ",#,,#"),
+  ]
+  write_file("all", "paper,total,AB,AD,BC,CD\n" + rows.join(""))
+  run_command("plan all --out out")
+}
+
+test "a chain avoids the smaller sitting, though the paper's own is smaller still" with scenarios {
+  stdout = """
+    A: the reference
+
+    B -> A
+      Linked to A by the mean method.
+      Evidence: 10 candidates, 20% of marks shared, correlation 1.00, overlap 100%.
+      The linear method would need 100 candidates on each paper.
+
+    C -> D -> A
+      Linked to D by the mean method.
+      Evidence: 5 candidates, 20% of marks shared, correlation 1.00, overlap 100%.
+      The linear method would need 100 candidates on each paper.
+
+    D -> A
+      Linked to A by the mean method.
+      Evidence: 30 candidates, 20% of marks shared, correlation 1.00, overlap 100%.
+      The linear method would need 100 candidates on each paper.
+
+    The plan has no cutoffs to check.
+
+    """
+  with_exam(() => {
+    expect run_two_ways_round(40, 10, 5, 30, "'min_candidates': 1,") == CommandResult { stdout }
+  })
+}
+
+test "between sittings of 100 or more, the share of marks decides" with scenarios {
+  stdout = """
+    A: the reference
+
+    B -> A
+      Linked to A by the linear method.
+      Evidence: 100 candidates, 20% of marks shared, correlation 1.00, overlap 100%.
+      The percentile method would need 1,000 candidates on each paper.
+
+    C -> B -> A
+      Linked to B by the mean method.
+      Evidence: 20 candidates, 25% of marks shared, correlation 1.00, overlap 100%.
+      The linear method would need 100 candidates on each paper.
+
+    D -> A
+      Linked to A by the linear method.
+      Evidence: 120 candidates, 20% of marks shared, correlation 1.00, overlap 100%.
+      The percentile method would need 1,000 candidates on each paper.
+
+    The plan has no cutoffs to check.
+
+    """
+  with_exam(() => {
+    expect run_two_ways_round(120, 100, 20, 120) == CommandResult { stdout }
+  })
+}
+
 // The proofs begin once the files are read, and end before anything is written. The rest of this
 // file checks the rules from one end to the other, on generated exams.
 data SavedRow {

@@ -146,8 +146,10 @@ succeed, and it's only tested that a valid exam's run does.
 - In a paper's table, a higher raw score never has a lower reported score. Each raw score has one
   row, and no paper has two tables, so equal scores convert alike.
 - Each row's reported score is one of the scale's steps, and is the nearest to that row's equivalent.
-- A paper gets a table exactly when the plan's shared questions make a chain from it to the
-  reference. The exit code is 3 if one is left out, and otherwise 0.
+- No link rests on fewer than `min_candidates`, on either of its papers.
+- A paper gets a table exactly when it's the reference, or the plan's shared questions make a chain
+  from it to the reference through groups that are all that large. The exit code is 3 if one is left
+  out, and otherwise 0.
 - A paper's equivalents are what Python answered when it was given that paper's chain, with each
   link's two groups and chosen method. The reference's are its own raw scores.
 - Each link's method follows the table above, and thinner evidence never gets a richer one. Its
@@ -158,9 +160,15 @@ succeed, and it's only tested that a valid exam's run does.
 - The command saves nothing until the tables are built, and no file but `--out`. It doesn't succeed
   without saving that file and printing the report, and a run that fails exits with 1.
 
-Those are the claims on `tables.build` and in src/main.stet and src/methods.stet. One more proof
-stops at `chains.find`: no paper would have a better chain through another neighbor, in NOTES.md's
-order of preference. Breaking a tie is only tested.
+Those are the claims on `tables.build` and in src/main.stet and src/methods.stet. Three more proofs
+each cover one step:
+
+- Once a file has added a candidate, the same bytes are never counted again in that run. It's only
+  tested that the run is then refused, and that files which differ are counted.
+- In `chains.find`, no paper would have a better chain through another neighbor, in NOTES.md's order
+  of preference. Breaking a tie is only tested.
+- `chains.connected_papers` finds just the papers from which shared questions lead to the reference.
+  The report's use of it, to say why a paper was left out, is only tested.
 
 ## What's checked on every run
 

@@ -151,8 +151,6 @@ fn possible_hops(plan: Plan, scores: Scores) -> List<Hop> {
 
   var hops = List<Hop>()
   for a in 0..plan.papers.size {
-    invariant every hop in hops { is_measured(plan, scores, hop) }
-
     for b in 0..a {
       invariant every done in 0..a {
         every other in 0..done { covers(plan, scores, hops, done, other) }

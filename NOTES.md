@@ -14,8 +14,11 @@ None.
 7. A thinly supported score near a cutoff is always pointed out.
 8. No link rests on fewer candidates than the plan's minimum, on either of its papers.
 9. A paper gets a table exactly when it's the reference, or a chain of shared questions leads there
-   through groups that are all large enough.
+   through groups that are all large enough, and pairs that all have enough left after screening.
 10. An exact copy of a score file never adds to the evidence.
+11. A question that's set aside for a pair reaches their link only through the totals.
+12. No question drifts merely because one sitting has more candidates at high shared scores.
+13. Everything set aside is reported.
 
 ## Other rules
 - A paper is converted through one neighbor, and then along that neighbor's own chain. It takes the
@@ -36,8 +39,14 @@ None.
   that's well beyond a middle paper's range has no support.
 - The gap between two groups is rounded up to a hundredth of a standard deviation.
 - The reference's own scores can be thin too.
-- `min_candidates` and `min_support` are written without a decimal point, so 10.0 is refused. The
-  report writes counts with commas, as in "fewer than 1,000 candidates".
+- `min_candidates`, `min_support` and `max_drift` are written without a decimal point, so 10.0 is
+  refused. The report writes counts with commas, as in "fewer than 1,000 candidates".
+- `leaked_on` may be empty, or name a paper twice.
+- The report's sections on what's set aside go by their first paper and then their second, so A and D
+  come before B and C. Each has the known leaks in the plan's order, and then the drifts in the order
+  found. A drift is shown as it was measured then, rounded up to a whole percent.
+- A paper's NOT LINKED line blames leaks or drift exactly when it would have had a chain with nothing
+  set aside.
 - Marks run from 0 to 100,000, with at most two decimals. In a CSV, 1.200 is refused, since it may
   mean 1200.
 - Names match whatever their case, the spaces around them or the encoding of their accents.

@@ -6,13 +6,14 @@ import ./scale { Scale }
 
 pub type Name = Text where not it.is_blank(), "can't be blank"
 pub type Headcount = Int where it >= 1, "must be at least 1"
+pub type DriftLimit = Int where 1 <= it <= 100, "must be from 1 to 100"
 
 // A paper's raw scores run from 0 to `max`, in steps of `step`.
 pub data Paper { name: Name, max: PositiveMarks, step: PositiveMarks = 1 }
   where max.units % step.units == 0, "max must be a whole number of steps"
 
 // A question, or a block of them, that's on each of `papers` and counts toward its total.
-pub data Question { name: Name, max: PositiveMarks, papers: List<Size> }
+pub data Question { name: Name, max: PositiveMarks, papers: List<Size>, leaked_on: List<Size> = [] }
 
 // A reported score that matters, such as a pass mark. Scores within `margin` of it are near it.
 pub data Cutoff { name: Name, score: Marks, margin: Marks? = none }
@@ -26,6 +27,7 @@ pub data Plan {
   cutoffs: List<Cutoff>,
   min_support: Size,
   min_candidates: Headcount,  // on each paper of a link
+  max_drift: DriftLimit,      // in percent of a question's marks
 } where reference < papers.size
 
 pub data InvalidPlan { message: Text }
@@ -39,9 +41,15 @@ data WrittenPlan is Json {
   cutoffs: List<Cutoff> = [],
   min_support: Size = 30,
   min_candidates: Headcount = 10,
+  max_drift: DriftLimit = 10,
 }
 
-data WrittenQuestion { name: Name, max: PositiveMarks, papers: List<Name> }
+data WrittenQuestion {
+  name: Name,
+  max: PositiveMarks,
+  papers: List<Name>,
+  leaked_on: List<Name> = [],
+}
 
 pub fn Paper.score_count(self) -> Size { @max.units / @step.units + 1 }
 
@@ -86,6 +94,7 @@ pub fn Plan.read(source: [u8]) -> Plan {
     cutoffs: written.cutoffs,
     min_support: written.min_support,
     min_candidates: written.min_candidates,
+    max_drift: written.max_drift,
   }
 
   plan.check_marks()
@@ -95,7 +104,12 @@ pub fn Plan.read(source: [u8]) -> Plan {
 fn resolve(question: WrittenQuestion, papers: [Paper]) -> Question {
   check_distinct("papers of question \"{question.name}\"", question.papers)
   positions = question.papers.map(name => position_of(papers, name))
-  Question { name: question.name, max: question.max, papers: positions }
+  leaked_on = question.leaked_on.map(name => {
+    if find_paper(papers, name) is some(paper) and positions.has(paper) { return paper }
+    fail InvalidPlan { message: "leaked_on: \"{question.name}\" isn't on \"{name}\"" }
+  })
+
+  Question { name: question.name, max: question.max, papers: positions, leaked_on }
 }
 
 fn position_of(papers: [Paper], name: Str) -> Size {

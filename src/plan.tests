@@ -17,6 +17,7 @@ fn refusal(before: Str, after: Str) -> Text {
 test "a plan is read, with its defaults" {
   plan = Plan.read(sample)
   expect plan.reference == 1 and plan.min_support == 30 and plan.min_candidates == 10
+  expect plan.max_drift == 10
   expect plan.shared == [Question { name: "C1", max: 8, papers: [0, 1] }]
   expect plan.papers.map(paper => paper.score_count()) == [41, 41]
   expect plan.papers[1].score(3) == 1.5
@@ -60,6 +61,34 @@ test "any other min_candidates is refused by name" {
   value = each("0", "-1", "2.5", `"10"`, "null", "true", "[10]")
   expect refusal(`"scale"`, "\"min_candidates\": {value}, \"scale\"")
     .starts_with(`"min_candidates": `)
+}
+
+test "max_drift may be any whole number from 1 to 100" {
+  most = each(1, 30, 100)
+  expect Plan.read(sample.replace(`"scale"`, "\"max_drift\": {most}, \"scale\"")).max_drift == most
+}
+
+test "any other max_drift is refused by name" {
+  value = each("0", "-1", "101", "2.5", "1e30", `"10"`, "null", "true", "[10]")
+  expect refusal(`"scale"`, "\"max_drift\": {value}, \"scale\"").starts_with(`"max_drift": `)
+}
+
+test "leaked_on lists some of a question's papers" {
+  cases: List<(Text, List<Size>)> = [
+    ("[]", []),
+    (`[" ĐỢT 2"]`, [1]),
+    (`["Đợt 2", "Đợt 1", "Đợt 2"]`, [1, 0, 1]),
+  ]
+  (value, papers) = cases[each(0..3)]
+  plan = Plan.read(sample.replace(`"max": 8`, "\"max\": 8, \"leaked_on\": {value}"))
+  expect plan.shared[0].leaked_on == papers
+}
+
+test "any other leaked_on is refused by name" {
+  expect refusal(`["Đợt 1", "Đợt 2"]`, `["Đợt 1"], "leaked_on": ["Đợt 2"]`)
+    == `leaked_on: "C1" isn't on "Đợt 2"`
+  value = each(`["X"]`, `["Đợt 1", "X"]`, `[" "]`, `"Đợt 1"`, "[1]", "null")
+  expect refusal(`"max": 8`, "\"max\": 8, \"leaked_on\": {value}").contains("leaked_on")
 }
 
 test "a misspelled setting isn't ignored" { expect refusal("cutoffs", "cutofs").contains("cutofs") }

@@ -19,6 +19,7 @@ pub fn four_papers(sharing: [List<Size>]) -> Plan {
     cutoffs: [],
     min_support: 30,
     min_candidates: 1,
+    max_drift: 10,
   }
 }
 

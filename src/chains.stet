@@ -2,8 +2,14 @@
 import ./methods { Evidence, Method, choose }
 import ./plan { Plan }
 
-// One step from a paper to another, with the evidence for linking them.
-pub data Hop { source: Size, target: Size, target_candidates: Size, evidence: Evidence }
+// One step from a paper to another, with the questions and the evidence for linking them.
+pub data Hop {
+  source: Size,
+  target: Size,
+  questions: List<Size>,
+  target_candidates: Size,
+  evidence: Evidence,
+}
 
 pub type Chain = List<Hop>
 

@@ -10,8 +10,10 @@ fn routes(pairs: [(Size, Size, Size)], last_share: Percent = 20) -> List<Text> {
   for at, (a, b, candidates) in pairs {
     shared = if at == pairs.size - 1 { last_share } else { 20 }
     evidence = Evidence { candidates, shared, correlation: 0.8, overlap: 100, gap: 0 }
-    hops.push(Hop { source: a, target: b, target_candidates: group_size(pairs, b), evidence })
-    hops.push(Hop { source: b, target: a, target_candidates: group_size(pairs, a), evidence })
+    for (source, target) in [(a, b), (b, a)] {
+      target_candidates = group_size(pairs, target)
+      hops.push(Hop { source, target, questions: [at], target_candidates, evidence })
+    }
   }
 
   find(exam, hops).map(found => {

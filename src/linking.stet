@@ -69,16 +69,17 @@ pub spec fn is_sound(plan: Plan, scores: Scores, paper: Size, linked: Linked) ->
 
 // The hop's evidence is that of the candidates who sat its two papers.
 pub spec fn is_measured(plan: Plan, scores: Scores, hop: Hop) -> Bool {
-  source = scores.group(hop.source, hop.target)
-  target = scores.group(hop.target, hop.source)
-  describes(hop.evidence, source, target, plan.shared_units(hop.source, hop.target))
+  source = scores.group(hop.source, hop.questions)
+  target = scores.group(hop.target, hop.questions)
+  describes(hop.evidence, source, target, plan.units_of(hop.questions))
+    and hop.questions == plan.common_questions(hop.source, hop.target)
     and has_pythons_figures(hop.evidence, source, target)
     and hop.target_candidates == head_count(target)
 }
 
 pub spec fn have_enough_candidates(plan: Plan, scores: Scores, a: Size, b: Size) -> Bool {
-  head_count(scores.group(a, b)) >= plan.min_candidates
-    and head_count(scores.group(b, a)) >= plan.min_candidates
+  head_count(scores.group(a, plan.common_questions(a, b))) >= plan.min_candidates
+    and head_count(scores.group(b, plan.common_questions(a, b))) >= plan.min_candidates
 }
 
 pub spec fn can_link(plan: Plan, scores: Scores, a: Size, b: Size) -> Bool {
@@ -111,8 +112,8 @@ pub spec fn came_from_python(scores: Scores, chain: [Hop], stages: [Stage]) -> B
 // The link has the hop's groups, the right way round, and the method that its evidence allows.
 spec fn asks_for(request: Link, scores: Scores, hop: Hop) -> Bool {
   request.method == choose(hop.evidence)
-    and request.source == scores.group(hop.source, hop.target)
-    and request.target == scores.group(hop.target, hop.source)
+    and request.source == scores.group(hop.source, hop.questions)
+    and request.target == scores.group(hop.target, hop.questions)
 }
 
 pub spec fn reports_last_stage(plan: Plan, linked: Linked) -> Bool {
@@ -159,12 +160,27 @@ fn possible_hops(plan: Plan, scores: Scores) -> List<Hop> {
       invariant every other in 0..b { covers(plan, scores, hops, a, other) }
       invariant every hop in hops { is_measured(plan, scores, hop) }
 
-      if not plan.shared.any(question => question.is_on(a) and question.is_on(b)) { continue }
-      (sat_a, sat_b) = (scores.group(a, b), scores.group(b, a))
-      measured = evidence.measure(sat_a, sat_b, plan.shared_marks(a, b))
+      questions = plan.common_questions(a, b)
+      if questions.is_empty() { continue }
+      (sat_a, sat_b) = (scores.group(a, questions), scores.group(b, questions))
+      measured = evidence.measure(sat_a, sat_b, plan.marks_of(questions))
       if measured.candidates < plan.min_candidates { continue }
-      there = Hop { source: a, target: b, target_candidates: sat_b.size(), evidence: measured }
-      back = Hop { source: b, target: a, target_candidates: sat_a.size(), evidence: measured }
+      there = Hop {
+        source: a,
+        target: b,
+        questions,
+        target_candidates: sat_b.size(),
+        evidence: measured,
+      }
+
+      back = Hop {
+        source: b,
+        target: a,
+        questions,
+        target_candidates: sat_a.size(),
+        evidence: measured,
+      }
+
       prove is_measured(plan, scores, there)
       prove is_measured(plan, scores, back)
       hops.push(there)
@@ -206,7 +222,7 @@ fn link(plan: Plan, scores: Scores, at: Size, chain: Chain) -> Linked {
 fn with_groups(hop: Hop, scores: Scores) -> Link {
   Link {
     method: hop.method(),
-    source: scores.group(hop.source, hop.target),
-    target: scores.group(hop.target, hop.source),
+    source: scores.group(hop.source, hop.questions),
+    target: scores.group(hop.target, hop.questions),
   }
 }

@@ -18,7 +18,8 @@ pub data Question { name: Name, max: PositiveMarks, papers: List<Size>, leaked_o
 // A reported score that matters, such as a pass mark. Scores within `margin` of it are near it.
 pub data Cutoff { name: Name, score: Marks, margin: Marks? = none }
 
-// Here and in the rest of the program, a paper is identified by its position in `papers`.
+// Here and in the rest of the program, a paper is identified by its position in `papers`, and a
+// question by its position in `shared`.
 pub data Plan {
   papers: List<Paper>,
   reference: Size,
@@ -64,17 +65,25 @@ pub fn find_paper(papers: [Paper], name: Str) -> Size? {
 
 pub fn Question.is_on(self, paper: Size) -> Bool { @papers.has(paper) }
 
-// What the questions that are on both papers are worth, in hundredths of a mark.
-pub spec fn Plan.shared_units(self, a: Size, b: Size) -> Int {
-  @shared.sum(question => {
-    if question.papers.has(a) and question.papers.has(b) { question.max.units } else { 0 }
-  })
+// Returns the questions that are on both papers, in the plan's order.
+pub fn Plan.common_questions(self, a: Size, b: Size) -> List<Size> {
+  var common = List<Size>()
+  for at, question in @shared {
+    if question.is_on(a) and question.is_on(b) { common.push(at) }
+  }
+
+  common
 }
 
-pub fn Plan.shared_marks(self, a: Size, b: Size) -> Hundredths {
-  claim result.units == @shared_units(a, b) and result.units == @shared_units(b, a)
+// What the questions are worth, in hundredths of a mark.
+pub spec fn Plan.units_of(self, questions: [Size]) -> Int {
+  questions.sum(at => if at < @shared.size { @shared[at].max.units } else { 0 })
+}
 
-  @shared.sum(question => if question.is_on(a) and question.is_on(b) { question.max } else { 0 })
+pub fn Plan.marks_of(self, questions: [Size]) -> Hundredths {
+  claim result.units == @units_of(questions)
+
+  questions.sum(at => @shared[at].max)
 }
 
 pub fn Plan.read(source: [u8]) -> Plan {
@@ -127,7 +136,7 @@ fn check_distinct(things: Str, names: [Name]) {
 
 fn Plan.check_marks(self) {
   for at, paper in @papers {
-    if @shared_marks(at, at) > paper.max {
+    if @marks_of(@common_questions(at, at)) > paper.max {
       fail InvalidPlan {
         message: "the shared questions of \"{paper.name}\" exceed its {show(paper.max)} marks",
       }

@@ -21,7 +21,7 @@ test "a plan is read, with its defaults" {
   expect plan.shared == [Question { name: "C1", max: 8, papers: [0, 1] }]
   expect plan.papers.map(paper => paper.score_count()) == [41, 41]
   expect plan.papers[1].score(3) == 1.5
-  expect plan.shared_marks(0, 1) == 8
+  expect plan.marks_of(plan.common_questions(0, 1)) == 8
 }
 
 test "a name matches however its accents were typed, but not without them" {

@@ -35,7 +35,7 @@ test "a paper's section has its whole route, and describes its own link" {
 
 test "a link says all that the next method would need" {
   evidence = Evidence { candidates: 1200, shared: 19, correlation: 0.69, overlap: 94, gap: 0.25 }
-  hop = Hop { source: 1, target: 3, target_candidates: 1200, evidence }
+  hop = Hop { source: 1, target: 3, questions: [], target_candidates: 1200, evidence }
   expect describe_hop(four_papers([]), hop).lines() == [
     "  Linked to D by the linear method.",
     "  Evidence: 1,200 candidates, 19% of marks shared, correlation 0.69, overlap 94%.",

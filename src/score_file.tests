@@ -15,17 +15,17 @@ fn refusal(text: Str) -> Text {
 
 fn row_refusal(row: Str) -> Text { refusal("paper,total,Q1,Q2\n{row}\n") }
 
-test "each pair of papers is scored on just the questions that both have" {
+test "a group is scored on just the questions that are asked for" {
   loaded = load("paper,total,Q1,Q2\nA,7,2,1\nA,7,1,2\n,,,\nC,4,1,\n")
   expect loaded.by_total(0) == [0, 0, 0, 0, 0, 0, 0, 2, 0, 0, 0]
-  expect loaded.group(0, 1).tallies == [Tally { total: 7, shared: 3, candidates: 2 }]
-  expect loaded.group(0, 2).tallies.map(tally => tally.shared) == [1, 2]
-  expect loaded.group(2, 0).tallies == [Tally { total: 4, shared: 1, candidates: 1 }]
+  expect loaded.group(0, [0, 1]).tallies == [Tally { total: 7, shared: 3, candidates: 2 }]
+  expect loaded.group(0, [0]).tallies.map(tally => tally.shared) == [1, 2]
+  expect loaded.group(2, [0]).tallies == [Tally { total: 4, shared: 1, candidates: 1 }]
 }
 
 test "a file from a Vietnamese spreadsheet is read" {
   loaded = load("\u{feff}q1;Paper;Total\r\n1,25; c ;7,00\r\n")
-  expect loaded.group(2, 0).tallies == [Tally { total: 7, shared: 1.25, candidates: 1 }]
+  expect loaded.group(2, [0]).tallies == [Tally { total: 7, shared: 1.25, candidates: 1 }]
 }
 
 test "commas in a block's name don't hide the semicolons" {
@@ -33,7 +33,7 @@ test "commas in a block's name don't hide the semicolons" {
   exam.shared[0].name = "Câu 1, 2, 3, 4"
   var loaded = Scores.new(exam)
   _ = read_into(edit loaded, exam, "paper;total;Câu 1, 2, 3, 4\nA;7,00;1,50\n")
-  expect loaded.group(0, 1).tallies == [Tally { total: 7, shared: 1.5, candidates: 1 }]
+  expect loaded.group(0, [0]).tallies == [Tally { total: 7, shared: 1.5, candidates: 1 }]
 }
 
 table Mark  | char: csv.Separator {
@@ -58,7 +58,7 @@ test "a file is read whatever separates its cells and the parts of its names" (
   sheet.write_row([question, "Paper", "total"])
   sheet.write_row([each("1.5", "1,5"), paper, "7"])
   _ = read_into(edit loaded, exam, sheet.take_text())
-  expect loaded.group(0, 1).tallies == [Tally { total: 7, shared: 1.5, candidates: 1 }]
+  expect loaded.group(0, [0]).tallies == [Tally { total: 7, shared: 1.5, candidates: 1 }]
 }
 
 test "the header has to match the plan" {

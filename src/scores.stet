@@ -9,16 +9,22 @@ pub data Candidate { paper: Size, total: Size, answers: List<Marks> }
 // How many candidates had this total, and this score on the shared questions.
 pub data Tally { total: Marks, shared: Marks, candidates: Size }
 
-// Those who sat one paper, scored on the questions that it shares with one other.
+// Those who sat one paper, scored on some of its shared questions.
 pub data Group { paper: Paper, tallies: List<Tally> }
 
 pub fn Group.size(self) -> Size { @tallies.sum(tally => tally.candidates) }
 
-// The questions that a paper shares with one other, and its candidates by total and shared score.
-type Overlap { questions: List<Size>, counts: Map<(Size, Marks), Int> = Map() }
+// A total, in steps, and the marks on each of one paper's shared questions.
+type Sheet { total: Size, answers: List<Marks> }
 
-// `by_total` has a count for each raw score, and `overlaps` has an entry for each paper.
-type Sitting { paper: Paper, by_total: List<Size>, overlaps: List<Overlap> }
+// `by_total` has a count for each raw score. `questions` has the positions in the plan of the
+// paper's shared questions, in the order of a sheet's answers.
+type Sitting {
+  paper: Paper,
+  by_total: List<Size>,
+  questions: List<Size>,
+  sheets: Map<Sheet, Int> = Map(),  // how many candidates had each
+}
 
 pub type Scores { sittings: List<Sitting> }
 
@@ -27,26 +33,19 @@ pub fn Scores.new(plan: Plan) -> Scores {
 }
 
 fn empty_sitting(plan: Plan, at: Size) -> Sitting {
-  var overlaps = List.filled(plan.papers.size, Overlap { questions: [] })
-  for position, question in plan.shared {
-    if not question.is_on(at) { continue }
-    for other in question.papers {
-      if other != at { overlaps[other].questions.push(position) }
-    }
-  }
-
   paper = plan.papers[at]
-  Sitting { paper, by_total: List.filled(paper.score_count(), 0), overlaps }
+  Sitting {
+    paper,
+    by_total: List.filled(paper.score_count(), 0),
+    questions: plan.common_questions(at, at),
+  }
 }
 
 pub fn Scores.add(edit self, candidate: Candidate) {
   edit sitting = @sittings[candidate.paper]
   sitting.by_total[candidate.total] += 1
-  for edit overlap in sitting.overlaps {
-    if overlap.questions.is_empty() { continue }
-    shared: Marks = overlap.questions.sum(question => candidate.answers[question])
-    overlap.counts.increment((candidate.total, shared))
-  }
+  answers = sitting.questions.map(question => candidate.answers[question])
+  sitting.sheets.increment(Sheet { total: candidate.total, answers })
 }
 
 pub spec fn Scores.has_paper(self, paper: Size) -> Bool { paper < @sittings.size }
@@ -54,10 +53,23 @@ pub spec fn Scores.has_paper(self, paper: Size) -> Bool { paper < @sittings.size
 // Returns how many candidates had each of the paper's raw scores.
 pub fn Scores.by_total(self, paper: Size) -> [Size] { @sittings[paper].by_total }
 
-pub fn Scores.group(self, paper: Size, other: Size) -> Group {
+// Returns where each of these questions is in a sheet's answers.
+fn Sitting.columns(self, questions: [Size]) -> List<Size> {
+  questions.map(question => @questions.find(question) else panic("the question is on the paper"))
+}
+
+fn Sheet.won(self, columns: [Size]) -> Marks { columns.sum(column => @answers[column]) }
+
+pub fn Scores.group(self, paper: Size, questions: [Size]) -> Group {
   sitting = @sittings[paper]
+  columns = sitting.columns(questions)
+  var counts = Map<(Size, Marks), Int>()
+  for sheet, candidates in sitting.sheets {
+    counts.get_or_insert((sheet.total, sheet.won(columns)), 0) += candidates
+  }
+
   var tallies = List<Tally>()
-  for (total, shared), candidates in sitting.overlaps[other].counts {
+  for (total, shared), candidates in counts {
     tallies.push(Tally { total: sitting.paper.score(total), shared, candidates })
   }
 

@@ -39,7 +39,7 @@ test "the counts agree with a plain list of candidates" (
         continue
       }
 
-      group = counted.group(paper, other)
+      group = counted.group(paper, exam.common_questions(paper, other))
       expect group.paper == exam.papers[paper]
       expect group.tallies.flat_map(
         tally => List.filled(tally.candidates, (tally.total.units, tally.shared.units))

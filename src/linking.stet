@@ -1,5 +1,5 @@
 // Builds the conversion table of every paper that can be linked to the reference.
-import ./chains { Chain, Hop, have_common_question, is_chain }
+import ./chains { Chain, Hop, is_chain }
 import ./conversion { Conversion }
 import ./equating { Equating, Link }
 import ./evidence { describes, has_pythons_figures, head_count }
@@ -7,6 +7,7 @@ import ./marks { Equivalent, as_equivalent }
 import ./methods { choose }
 import ./plan { Plan }
 import ./scores { Scores }
+import ./screening { Pair, are_screened }
 
 // What each of a paper's raw scores is worth on one paper of its chain.
 pub data Stage { paper: Size, equivalents: List<Equivalent> }
@@ -19,22 +20,24 @@ pub fn Linked.on_reference(self) -> [Equivalent] { @stages[@stages.size - 1].equ
 pub type LinkingError = no_candidates(paper: Text) | wrong_answer(paper: Text)
 
 // Returns an entry for each paper, which is none if it has no chain to the reference.
-pub fn link_all(plan: Plan, scores: Scores) -> List<Linked?> {
+pub fn link_all(plan: Plan, scores: Scores, pairs: [Pair]) -> List<Linked?> {
+  proved require are_screened(plan, scores, pairs)
+
   claim if succeeds {
     result.size == plan.papers.size and result[plan.reference] is not none
   }
 
   claim if succeeds {
     every paper, entry in result {
-      if entry is some(linked) { is_sound(plan, scores, paper, linked) }
+      if entry is some(linked) { is_sound(plan, scores, pairs, paper, linked) }
     }
   }
 
   // No paper that could be linked is left out.
   claim if succeeds {
-    every a in 0..plan.papers.size {
-      every b in 0..a {
-        if can_link(plan, scores, a, b) { (result[a] is none) == (result[b] is none) }
+    every pair in pairs {
+      if pair.makes_link() {
+        (result[pair.first] is none) == (result[pair.second] is none)
       }
     }
   }
@@ -43,12 +46,12 @@ pub fn link_all(plan: Plan, scores: Scores) -> List<Linked?> {
     if scores.by_total(at).sum() == 0 { fail LinkingError.no_candidates(paper.name) }
   }
 
-  found = chains.find(plan, possible_hops(plan, scores))
+  found = chains.find(plan, possible_hops(plan, scores, pairs))
   var entries = List<Linked?>()
   for paper, way in found {
     invariant every at in 0..paper { (entries[at] is none) == (found[at] is none) }
     invariant every at, entry in entries {
-      if entry is some(linked) { is_sound(plan, scores, at, linked) }
+      if entry is some(linked) { is_sound(plan, scores, pairs, at, linked) }
     }
 
     entries.push(if way is some(chain) { link(plan, scores, paper, chain) } else { none })
@@ -58,32 +61,44 @@ pub fn link_all(plan: Plan, scores: Scores) -> List<Linked?> {
 }
 
 // The paper has a real chain, and a table that reports what its scores are worth at the end of it.
-pub spec fn is_sound(plan: Plan, scores: Scores, paper: Size, linked: Linked) -> Bool {
+pub spec fn is_sound(
+  plan: Plan,
+  scores: Scores,
+  pairs: [Pair],
+  paper: Size,
+  linked: Linked,
+) -> Bool {
   is_chain(plan, paper, linked.chain)
     and (every hop in linked.chain { is_measured(plan, scores, hop) })
-    and (every hop in linked.chain { have_enough_candidates(plan, scores, hop.source, hop.target) })
+    and (every hop in linked.chain { has_enough_candidates(plan, scores, hop) })
+    and (every hop in linked.chain { rests_on_kept(pairs, hop) })
     and are_stages(plan, paper, linked.chain, linked.stages)
     and came_from_python(scores, linked.chain, linked.stages)
     and reports_last_stage(plan, linked)
 }
 
-// The hop's evidence is that of the candidates who sat its two papers.
+// The hop's evidence is that of the candidates who sat its two papers, on its own questions.
 pub spec fn is_measured(plan: Plan, scores: Scores, hop: Hop) -> Bool {
   source = scores.group(hop.source, hop.questions)
   target = scores.group(hop.target, hop.questions)
   describes(hop.evidence, source, target, plan.units_of(hop.questions))
-    and hop.questions == plan.common_questions(hop.source, hop.target)
     and has_pythons_figures(hop.evidence, source, target)
     and hop.target_candidates == head_count(target)
 }
 
-pub spec fn have_enough_candidates(plan: Plan, scores: Scores, a: Size, b: Size) -> Bool {
-  head_count(scores.group(a, plan.common_questions(a, b))) >= plan.min_candidates
-    and head_count(scores.group(b, plan.common_questions(a, b))) >= plan.min_candidates
+pub spec fn has_enough_candidates(plan: Plan, scores: Scores, hop: Hop) -> Bool {
+  head_count(scores.group(hop.source, hop.questions)) >= plan.min_candidates
+    and head_count(scores.group(hop.target, hop.questions)) >= plan.min_candidates
 }
 
-pub spec fn can_link(plan: Plan, scores: Scores, a: Size, b: Size) -> Bool {
-  have_common_question(plan, a, b) and have_enough_candidates(plan, scores, a, b)
+// The hop joins a pair that makes a link, and uses just the questions that the pair kept.
+pub spec fn rests_on_kept(pairs: [Pair], hop: Hop) -> Bool {
+  any pair in pairs {
+    pair.first == min(hop.source, hop.target)
+      and pair.second == max(hop.source, hop.target)
+      and pair.makes_link()
+      and hop.questions == pair.kept
+  }
 }
 
 // There's a stage for each paper of the chain, and the first has all of the paper's raw scores.
@@ -127,65 +142,47 @@ pub spec fn reports_last_stage(plan: Plan, linked: Linked) -> Bool {
     }
 }
 
-// If the two papers can be linked, there's a hop each way between them.
-spec fn covers(plan: Plan, scores: Scores, hops: [Hop], a: Size, b: Size) -> Bool {
-  if can_link(plan, scores, a, b) {
-    (any hop in hops { hop.source == a and hop.target == b })
-      and (any hop in hops { hop.source == b and hop.target == a })
+// If the pair makes a link, there's a hop each way between its papers.
+spec fn covers(hops: [Hop], pair: Pair) -> Bool {
+  if pair.makes_link() {
+    (any hop in hops { hop.source == pair.first and hop.target == pair.second })
+      and (any hop in hops { hop.source == pair.second and hop.target == pair.first })
   } else {
     true
   }
 }
 
-fn possible_hops(plan: Plan, scores: Scores) -> List<Hop> {
+fn possible_hops(plan: Plan, scores: Scores, pairs: [Pair]) -> List<Hop> {
   claim if succeeds {
-    every hop in result {
-      can_link(plan, scores, hop.source, hop.target) and is_measured(plan, scores, hop)
-    }
+    every hop in result { rests_on_kept(pairs, hop) and is_measured(plan, scores, hop) }
   }
 
   claim if succeeds {
-    every a in 0..plan.papers.size {
-      every b in 0..a { covers(plan, scores, result, a, b) }
-    }
+    every pair in pairs { covers(result, pair) }
   }
 
   var hops = List<Hop>()
-  for a in 0..plan.papers.size {
-    for b in 0..a {
-      invariant every done in 0..a {
-        every other in 0..done { covers(plan, scores, hops, done, other) }
-      }
+  for at, pair in pairs {
+    invariant every done in pairs[..at] { covers(hops, done) }
+    invariant every hop in hops { rests_on_kept(pairs, hop) and is_measured(plan, scores, hop) }
 
-      invariant every other in 0..b { covers(plan, scores, hops, a, other) }
-      invariant every hop in hops { is_measured(plan, scores, hop) }
-
-      questions = plan.common_questions(a, b)
-      if questions.is_empty() { continue }
-      (sat_a, sat_b) = (scores.group(a, questions), scores.group(b, questions))
-      measured = evidence.measure(sat_a, sat_b, plan.marks_of(questions))
-      if measured.candidates < plan.min_candidates { continue }
-      there = Hop {
-        source: a,
-        target: b,
-        questions,
-        target_candidates: sat_b.size(),
-        evidence: measured,
-      }
-
-      back = Hop {
-        source: b,
-        target: a,
-        questions,
-        target_candidates: sat_a.size(),
-        evidence: measured,
-      }
-
-      prove is_measured(plan, scores, there)
-      prove is_measured(plan, scores, back)
-      hops.push(there)
-      hops.push(back)
+    if not pair.makes_link() { continue }
+    (a, b, questions) = (pair.first, pair.second, pair.kept)
+    (sat_a, sat_b) = (scores.group(a, questions), scores.group(b, questions))
+    measured = evidence.measure(sat_a, sat_b, plan.marks_of(questions))
+    there = Hop {
+      source: a,
+      target: b,
+      questions,
+      target_candidates: sat_b.size(),
+      evidence: measured,
     }
+
+    back = Hop { ..there, source: b, target: a, target_candidates: sat_a.size() }
+    prove is_measured(plan, scores, there)
+    prove is_measured(plan, scores, back)
+    hops.push(there)
+    hops.push(back)
   }
 
   hops

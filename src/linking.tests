@@ -1,13 +1,14 @@
 import ./marks { Hundredths, Marks }
+import ./methods { Evidence }
 import ./plan { Paper }
-import ./samples { four_papers, like_groups, scored }
+import ./samples { four_papers, like_groups, link_exam, scored }
 import ./scores { Candidate }
 
 fn reported(entry: Linked?) -> List<Marks> { entry?.conversion.reported else panic("it's linked") }
 
 test "the differences along a chain add up, and a paper off the chain gets no table" {
   exam = four_papers([[0, 1], [1, 2]])
-  entries = link_all(exam, like_groups(exam, [(0, 6, 1), (1, 5, 1), (2, 3, 1), (3, 6, 1)]))
+  entries = link_exam(exam, like_groups(exam, [(0, 6, 1), (1, 5, 1), (2, 3, 1), (3, 6, 1)]))
   expect reported(entries[0]) == [0, 1, 2, 3, 4, 5, 6, 7, 8, 9, 10]
   expect reported(entries[1]) == [1, 2, 3, 4, 5, 6, 7, 8, 9, 10, 10]
   expect reported(entries[2]) == [3, 4, 5, 6, 7, 8, 9, 10, 10, 10, 10]
@@ -31,21 +32,30 @@ test "a table is made by the method that the evidence allows" {
     (2, 0, 0, 1),
     (3, 0, 0, 1),
   ])
-  expect reported(link_all(exam, sat)[1]) == expected
+  expect reported(link_exam(exam, sat)[1]) == expected
 }
 
 test "a tie between chains goes to the earlier paper, whatever the order of the questions" {
   sharing: List<List<Size>> = [[0, 1], [0, 3], [1, 2], [3, 2]]
   exam = four_papers(each(sharing, sharing.reversed()))
-  entries = link_all(exam, like_groups(exam, [(0, 5, 1), (1, 5, 1), (2, 5, 1), (3, 5, 1)]))
+  entries = link_exam(exam, like_groups(exam, [(0, 5, 1), (1, 5, 1), (2, 5, 1), (3, 5, 1)]))
   expect entries[2]?.chain[0].target == 1
 }
 
 test "a paper takes another chain when one has too small a group" {
   exam = Plan { ..four_papers([[0, 1], [0, 3], [1, 2], [1, 2], [3, 2]]), min_candidates: 150 }
-  entries = link_all(exam, like_groups(exam, [(0, 5, 150), (1, 5, 149), (2, 5, 150), (3, 5, 150)]))
+  entries = link_exam(exam, like_groups(exam, [(0, 5, 150), (1, 5, 149), (2, 5, 150), (3, 5, 150)]))
   expect entries[1] is none
   expect entries[2]?.chain[0].target == 3
+}
+
+test "a paper takes another chain when its shortest has leaked" {
+  var exam = four_papers([[0, 1], [0, 2], [1, 2], [0, 3]])
+  exam.shared[0].leaked_on = [each(0, 1)]
+  exam.shared[3].leaked_on = [3]
+  entries = link_exam(exam, like_groups(exam, [(0, 5, 1), (1, 5, 1), (2, 5, 1), (3, 5, 1)]))
+  expect entries[1]?.chain.map(hop => hop.target) == [2, 0]
+  expect entries[3] is none
 }
 
 table Turnout     | size: Size {
@@ -69,12 +79,12 @@ test "the smallest group counts wherever it is on a chain, but for the paper's o
   first = min(min(turnouts[3].size, turnouts[1].size), min(turnouts[0].size, 100))
   second = min(min(turnouts[4].size, turnouts[2].size), min(turnouts[0].size, 100))
   expected = if first > second { 3 } else if second > first { 4 } else { sharing_more }
-  expect link_all(exam, like_groups(exam, rows))[5]?.chain[0].target == expected
+  expect link_exam(exam, like_groups(exam, rows))[5]?.chain[0].target == expected
 }
 
 test "a paper that nobody sat is refused" {
   exam = Plan { ..four_papers([[0, 1]]), min_candidates: each(1, 10) }
-  expect link_all(exam, like_groups(exam, [(0, 6, 1)])) fails LinkingError.no_candidates("B")
+  expect link_exam(exam, like_groups(exam, [(0, 6, 1)])) fails LinkingError.no_candidates("B")
 }
 
 test "a wrong answer from Python makes no table" {
@@ -87,7 +97,7 @@ test "a wrong answer from Python makes no table" {
   Equating.follow.answer_next(answers[each(0..4)])
   exam = four_papers([[0, 1]])
   sat = like_groups(exam, [(0, 6, 1), (1, 5, 1), (2, 3, 1), (3, 6, 1)])
-  expect link_all(exam, sat) fails LinkingError.wrong_answer("B")
+  expect link_exam(exam, sat) fails LinkingError.wrong_answer("B")
 }
 
 table Crowd | size: Size {
@@ -101,8 +111,7 @@ type Answer = Int where 0 <= it <= 2
 type OtherMarks = Int where 0 <= it <= 4
 data Batch { paper: PaperNumber, answers: [Answer; 3], other: OtherMarks, crowd: Crowd }
 
-test "however lumpy the scores are, every connected paper gets a table" (batches: List<Batch>) {
-  exam = four_papers([[0, 1], [1, 2], [0, 2, 3]])
+fn sat_by(exam: Plan, batches: [Batch]) -> Scores {
   var sat = like_groups(exam, [(0, 5, 1), (1, 5, 1), (2, 5, 1), (3, 5, 1)])
   for batch in batches {
     won = List.filled_by(3, at => if exam.shared[at].is_on(batch.paper) {
@@ -116,5 +125,27 @@ test "however lumpy the scores are, every connected paper gets a table" (batches
     for _ in 0..batch.crowd.size { sat.add(candidate) }
   }
 
-  expect link_all(exam, sat).all(entry => entry is not none)
+  sat
+}
+
+test "however lumpy the scores are, every connected paper gets a table" (batches: List<Batch>) {
+  exam = four_papers([[0, 1], [1, 2], [0, 2, 3]])
+  expect link_exam(exam, sat_by(exam, batches)).all(entry => entry is not none)
+}
+
+fn outcome(exam: Plan, sat: Scores) -> List<(List<Evidence>, List<Stage>)> {
+  link_exam(exam, sat).map(entry => {
+    linked = entry else return ([], [])
+    (linked.chain.map(hop => hop.evidence), linked.stages)
+  })
+}
+
+test "a leaked question links its paper just as a question of its own would" (
+  batches: List<Batch>,
+) {
+  var leaky = four_papers([[0, 1, 2], [0, 1, 2], [0, 1, 3]])
+  leaky.shared[0].leaked_on = [1]
+  unshared = four_papers([[0, 2], [0, 1, 2], [0, 1, 3]])
+  sat = sat_by(leaky, batches)
+  expect outcome(leaky, sat) == outcome(unshared, sat)
 }

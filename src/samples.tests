@@ -1,8 +1,10 @@
 // Builds the plans and scores that several modules' tests use.
+import ./linking { Linked }
 import ./marks { Marks, PositiveMarks }
 import ./plan { Paper, Plan, Question }
 import ./scale { Scale }
 import ./scores { Candidate, Group, Scores, Tally }
+import ./screening
 
 // Papers A to D have ten marks each, and A is the reference. Questions Q1, Q2 and so on are worth
 // two marks each, and are on the papers that `sharing` lists. One candidate is enough for a link.
@@ -52,4 +54,8 @@ pub fn scored(exam: Plan, rows: [(Size, Size, Marks, Size)]) -> Scores {
 pub fn like_groups(exam: Plan, rows: [(Size, Size, Size)]) -> Scores {
   one: Marks = 1
   scored(exam, rows.map(((paper, total, count)) => (paper, total, one, count)))
+}
+
+pub fn link_exam(exam: Plan, sat: Scores) -> List<Linked?> {
+  linking.link_all(exam, sat, screening.screen_all(exam, sat))
 }

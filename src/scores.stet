@@ -53,6 +53,8 @@ pub spec fn Scores.has_paper(self, paper: Size) -> Bool { paper < @sittings.size
 // Returns how many candidates had each of the paper's raw scores.
 pub fn Scores.by_total(self, paper: Size) -> [Size] { @sittings[paper].by_total }
 
+pub fn Scores.candidates(self, paper: Size) -> Int { @sittings[paper].sheets.values().sum() }
+
 // Returns where each of these questions is in a sheet's answers.
 fn Sitting.columns(self, questions: [Size]) -> List<Size> {
   questions.map(question => @questions.find(question) else panic("the question is on the paper"))

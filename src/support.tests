@@ -5,7 +5,7 @@ import ./samples { four_papers, like_groups }
 test "support is that of the thinnest paper in the chain, even one in the middle" {
   exam = four_papers([[0, 1], [1, 2]])
   sat = like_groups(exam, [(0, 7, 50), (1, 5, 8), (2, 3, 40), (3, 6, 1)])
-  linked = linking.link_all(exam, sat)[2] else panic("C is linked through B")
+  linked = samples.link_exam(exam, sat)[2] else panic("C is linked through B")
   expect along_chain(exam, sat, linked.stages) == [0, 0, 8, 8, 8, 0, 0, 0, 0, 0, 0]
 }
 
@@ -20,7 +20,7 @@ test "only those close to a score's real worth on each paper support it" (sittin
   }
 
   sat = like_groups(exam, rows)
-  linked = linking.link_all(exam, sat)[2] else panic("C is linked through B")
+  linked = samples.link_exam(exam, sat)[2] else panic("C is linked through B")
 
   // The groups are alike, so the papers differ by their means. Only the reference cuts a score off.
   means = sittings.map(totals => F64(totals.sum()) / F64(totals.size))

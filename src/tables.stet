@@ -2,12 +2,13 @@
 import csv
 import ./chains { Chain, is_chain }
 import ./linking {
-  Linked, Stage, are_stages, came_from_python, can_link, have_enough_candidates, is_measured,
-  reports_last_stage,
+  Linked, Stage, are_stages, came_from_python, has_enough_candidates, is_measured,
+  reports_last_stage, rests_on_kept,
 }
 import ./marks { Equivalent, Marks, show }
 import ./plan { Paper, Plan }
 import ./scores { Scores }
+import ./screening { Pair, are_screened }
 import ./support { is_support, lies_near }
 
 pub data Row {
@@ -21,11 +22,12 @@ pub data Row {
 // The stages are kept so that claims can say where the rows came from.
 pub data Table { paper: Size, chain: Chain, rows: List<Row>, stages: ProofOnly<List<Stage>> }
 
-pub data Results { tables: List<Table> = [], unlinked: List<Size> = [] }
+pub data Results { pairs: List<Pair> = [], tables: List<Table> = [], unlinked: List<Size> = [] }
 
 pub fn build(plan: Plan, scores: Scores) -> Results {
+  claim if succeeds { are_screened(plan, scores, result.pairs) }
   claim if succeeds {
-    every table in result.tables { keeps_the_rules(plan, scores, table) }
+    every table in result.tables { keeps_the_rules(plan, scores, result.pairs, table) }
   }
 
   // Each paper has one table, or else is listed as unlinked.
@@ -37,17 +39,18 @@ pub fn build(plan: Plan, scores: Scores) -> Results {
 
   // No paper that could be linked is left out.
   claim if succeeds {
-    not result.unlinked.has(plan.reference) and every a in 0..plan.papers.size {
-      every b in 0..a {
-        if can_link(plan, scores, a, b) { result.unlinked.has(a) == result.unlinked.has(b) }
+    not result.unlinked.has(plan.reference) and every pair in result.pairs {
+      if pair.makes_link() {
+        result.unlinked.has(pair.first) == result.unlinked.has(pair.second)
       }
     }
   }
 
-  entries = linking.link_all(plan, scores)
-  var results = Results {}
+  pairs = screening.screen_all(plan, scores)
+  entries = linking.link_all(plan, scores, pairs)
+  var results = Results { pairs }
   for paper, entry in entries {
-    invariant every table in results.tables { keeps_the_rules(plan, scores, table) }
+    invariant every table in results.tables { keeps_the_rules(plan, scores, results.pairs, table) }
     invariant every at in 0..entries.size {
       results.unlinked.has(at) == (at < paper and entries[at] is none)
     }
@@ -67,13 +70,14 @@ pub fn build(plan: Plan, scores: Scores) -> Results {
   results
 }
 
-pub spec fn keeps_the_rules(plan: Plan, scores: Scores, table: Table) -> Bool {
+pub spec fn keeps_the_rules(plan: Plan, scores: Scores, pairs: [Pair], table: Table) -> Bool {
   table.paper < plan.papers.size
     and never_falls(table.rows)
     and is_on_scale(plan, table.rows)
     and is_chain(plan, table.paper, table.chain)
     and (every hop in table.chain { is_measured(plan, scores, hop) })
-    and (every hop in table.chain { have_enough_candidates(plan, scores, hop.source, hop.target) })
+    and (every hop in table.chain { has_enough_candidates(plan, scores, hop) })
+    and (every hop in table.chain { rests_on_kept(pairs, hop) })
     and are_stages(plan, table.paper, table.chain, table.stages)
     and came_from_python(scores, table.chain, table.stages)
     and shows_its_stages(plan, scores, table)

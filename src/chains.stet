@@ -147,39 +147,39 @@ fn preference(chain: [Hop]) -> (Int, Int, Int, Int, Int) {
   (simplest, -chain.size, min(smallest, ample_group), first.shared, first.candidates)
 }
 
-// No question is on both one of these papers and one of the rest.
-pub spec fn is_cut_off(plan: Plan, side: Set<Size>) -> Bool {
-  every question in plan.shared {
-    every a in question.papers {
-      every b in question.papers { side.has(a) == side.has(b) }
+// No tie holds both one of these papers and one of the rest.
+pub spec fn is_cut_off(ties: [List<Size>], side: Set<Size>) -> Bool {
+  every tie in ties {
+    every a in tie {
+      every b in tie { side.has(a) == side.has(b) }
     }
   }
 }
 
-// Returns the papers from which shared questions lead to the reference, however few sat them.
-pub fn connected_papers(plan: Plan) -> Set<Size> {
+// Returns the papers from which ties lead to the reference. Each tie lists some papers that are
+// joined to each other, as those of a shared question are.
+pub fn connected_papers(reference: Size, ties: [List<Size>]) -> Set<Size> {
   // They're the fewest papers that include the reference and are cut off from the rest.
-  claim result.has(plan.reference) and is_cut_off(plan, result)
+  claim result.has(reference) and is_cut_off(ties, result)
   claim every side: Set<Size> {
-    if side.has(plan.reference) and is_cut_off(plan, side) { side.has_all(result) }
+    if side.has(reference) and is_cut_off(ties, side) { side.has_all(result) }
   }
 
   var reached = Set<Size>()
-  reached.add(plan.reference)
+  reached.add(reference)
   loop {
-    bridge = plan.shared.first_where(question => {
-      question.papers.any(paper => reached.has(paper))
-        and question.papers.any(paper => not reached.has(paper))
+    bridge = ties.first_where(tie => {
+      tie.any(paper => reached.has(paper)) and tie.any(paper => not reached.has(paper))
     }) else return reached
 
-    reached.extend(bridge.papers)
+    reached.extend(bridge)
   }
 }
 
 // However the papers are split in two, if no question is on both sides then no chain crosses over.
 pub proof fn chains_never_cross_a_gap(plan: Plan, side: Set<Size>, paper: Size, hops: [Hop]) {
   require is_chain(plan, paper, hops)
-  require is_cut_off(plan, side)
+  require is_cut_off(plan.shared.map(question => question.papers), side)
   claim side.has(paper) == side.has(plan.reference)
 
   if hops.size > 0 {

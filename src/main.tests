@@ -415,6 +415,98 @@ test "between sittings of 100 or more, the share of marks decides" with scenario
   })
 }
 
+// A plan whose papers are each named by a letter, with A as the reference.
+fn screening_plan(papers: Str, shared: [Text], settings: Str = "", out_of: Int = 10) -> Text {
+  listed = papers.char_list().map(name => "\{'name': '{name}', 'max': {out_of}}")
+  text = """
+    \{
+      'reference': 'A', 'scale': \{'min': 0, 'max': 10, 'step': 0.25}, {settings}
+      'papers': [{listed.join(", ")}], 'shared': [{shared.join(", ")}]
+    }
+    """
+  text.replace("'", `"`)
+}
+
+fn question(name: Str, papers: Str, marks: Int = 1, leaked_on: Str = "") -> Text {
+  leaks = if leaked_on.is_empty() { "" } else { ", 'leaked_on': {letters(leaked_on)}" }
+  "\{'name': '{name}', 'max': {marks}, 'papers': {letters(papers)}{leaks}}"
+}
+
+fn letters(papers: Str) -> Text {
+  "[{papers.char_list().map(paper => "'{paper}'").join(", ")}]"
+}
+
+// Rows that all have these cells after their totals, which go round the given ones.
+fn batch(paper: Str, candidates: Size, totals: [Int], cells: Str) -> Text {
+  List.filled_by(candidates, at => "{paper},{totals[at % totals.size]},{cells}\n").join("")
+}
+
+// Half of the candidates get no marks wherever `cells` has a #, and half get one.
+fn halves(paper: Str, cells: Str) -> Text {
+  batch(paper, 6, [2, 4, 3], cells.replace("#", "0"))
+    + batch(paper, 6, [6, 5, 7], cells.replace("#", "1"))
+}
+
+fn run_screening(written: Str, columns: Str, rows: [Text]) -> CommandResult {
+  write_file("plan", written)
+  write_file("all", "paper,total,{columns}\n" + rows.join(""))
+  run_command("plan all --out out")
+}
+
+test "a leak is blamed for just the papers that it cuts off" with scenarios {
+  written = screening_plan("ABCDEF", [question("Q1", "ABCE", leaked_on: "C"), question("Q2", "CD")])
+  rows = [
+    halves("A", "#,"),
+    halves("B", "#,"),
+    halves("C", "#,#"),
+    halves("D", ",#"),
+    "E,2,0,\nE,6,1,\nE,4,0,\n",
+    halves("F", ","),
+  ]
+  stdout = """
+    A: the reference
+
+    B -> A
+      Linked to A by the mean method.
+      Evidence: 12 candidates, 10% of marks shared, correlation 0.87, overlap 100%.
+      The linear method would need 100 candidates on each paper.
+
+    C: NOT LINKED. The questions that would link it have leaked or drifted.
+
+    D: NOT LINKED. The questions that would link it have leaked or drifted.
+
+    E: NOT LINKED. Every chain to the reference has a paper with fewer than 10 candidates.
+
+    F: NOT LINKED. No chain of shared questions leads to the reference.
+
+    Set aside between A and C:
+      Q1: leaked.
+      Too little is left to link them.
+
+    Set aside between B and C:
+      Q1: leaked.
+      Too little is left to link them.
+
+    The plan has no cutoffs to check.
+
+    """
+  with_exam(() => {
+    expect run_screening(written, "Q1,Q2", rows)
+      == CommandResult { exit_code: 3, stdout, stderr: "equate: 4 papers couldn't be linked\n" }
+    expect saved_papers() == ["A", "B"]
+  })
+}
+
+test "a question can't have leaked on a paper that it isn't on" with scenarios {
+  written = screening_plan("ABC", [question("Q1", "AB", leaked_on: "C"), question("Q2", "BC")])
+  rows = [halves("A", "#,"), halves("B", "#,#"), halves("C", ",#")]
+  with_exam(() => {
+    expect run_screening(written, "Q1,Q2", rows)
+      == CommandResult { exit_code: 1, stderr: `equate: plan: leaked_on: "Q1" isn't on "C"` + "\n" }
+    expect read_file("out") == "old"
+  })
+}
+
 // The proofs begin once the files are read, and end before anything is written. The rest of this
 // file checks the rules from one end to the other, on generated exams.
 data SavedRow {

@@ -5,13 +5,18 @@ import ./chains { Hop }
 import ./marks { show }
 import ./methods { Method, Shortfall }
 import ./plan { Cutoff, Plan }
+import ./screening { Pair }
 import ./tables { Results, Table }
 
 pub fn write(plan: Plan, results: Results) -> Text {
   var sections = results.tables.map(table => describe_table(plan, table))
-  connected = chains.connected_papers(plan)
+  connected = chains.connected_papers(plan.reference, plan.shared.map(question => question.papers))
+  screened =
+    chains.connected_papers(plan.reference, results.pairs.map(pair => [pair.first, pair.second]))
   for paper in results.unlinked {
-    reason = if connected.has(paper) {
+    reason = if screened.has(paper) {
+      "The questions that would link it have leaked or drifted."
+    } else if connected.has(paper) {
       minimum = plan.min_candidates.with_noun("candidate")
       "Every chain to the reference has a paper with fewer than {minimum}."
     } else {
@@ -19,6 +24,10 @@ pub fn write(plan: Plan, results: Results) -> Text {
     }
 
     sections.push(line("{plan.papers[paper].name}: NOT LINKED. {reason}"))
+  }
+
+  for pair in results.pairs {
+    if not pair.leaked.is_empty() { sections.push(describe_set_aside(plan, pair)) }
   }
 
   sections.push(describe_thin_scores(plan, results.tables))
@@ -86,6 +95,14 @@ fn describe_need(method: Method, shortfall: Shortfall) -> Text {
     :weak_correlation => "a correlation of {method.correlation}"
     :little_overlap => "an overlap of {method.overlap}%"
   }
+}
+
+fn describe_set_aside(plan: Plan, pair: Pair) -> Text {
+  (first, second) = (plan.papers[pair.first].name, plan.papers[pair.second].name)
+  var text = line("Set aside between {first} and {second}:")
+  for question in pair.leaked { text += line("  {plan.shared[question].name}: leaked.") }
+  if not pair.makes_link() { text += line("  Too little is left to link them.") }
+  text
 }
 
 fn describe_thin_scores(plan: Plan, tables: [Table]) -> Text {

@@ -49,6 +49,13 @@ test "a paper's name can't forge a line of the report" {
   expect write(exam, Results { unlinked: [1] }).lines()[0].contains("NOT LINKED")
 }
 
+test "a question's name can't forge a line of the report" {
+  var exam = four_papers([[0, 1], [0, 1]])
+  exam.shared[0].name = "Q\nR"
+  pair = Pair { first: 0, second: 1, leaked: [0], kept: [1] }
+  expect describe_set_aside(exam, pair).lines().size == 2
+}
+
 test "a cutoff that two candidates put out of everyone's reach is pointed out" {
   exam = Plan { ..four_papers([[0, 1]]), cutoffs: [Cutoff { name: "Pass", score: 5 }] }
   sat = scored(exam, [(0, 5, 2, 100), (1, 1, 0, 1), (1, 8, 0.5, 1), (2, 0, 0, 1), (3, 0, 0, 1)])

@@ -1,6 +1,7 @@
 // Builds the plans and scores that several modules' tests use.
+import ./drift_model { Answers }
 import ./linking { Linked }
-import ./marks { Marks, PositiveMarks }
+import ./marks { Hundredths, Marks, PositiveMarks }
 import ./plan { Paper, Plan, Question }
 import ./scale { Scale }
 import ./scores { Candidate, Group, Scores, Tally }
@@ -58,4 +59,26 @@ pub fn like_groups(exam: Plan, rows: [(Size, Size, Size)]) -> Scores {
 
 pub fn link_exam(exam: Plan, sat: Scores) -> List<Linked?> {
   linking.link_all(exam, sat, screening.screen_all(exam, sat))
+}
+
+// Papers A and B consist of shared questions, whose marks are given in hundredths.
+pub fn two_papers(out_of: [Int]) -> Plan {
+  var exam = four_papers(List.filled(out_of.size, [0, 1]))
+  marks = Hundredths.units(out_of.sum())
+  exam.papers = ["A", "B"].map(name => Paper { name, max: marks, step: marks })
+  for at, units in out_of { exam.shared[at].max = Hundredths.units(units) }
+  exam
+}
+
+// The marks are in hundredths. The totals are all zero, since drift doesn't depend on them.
+pub fn answered(exam: Plan, first: [Answers], second: [Answers]) -> Scores {
+  var made = Scores.new(exam)
+  for paper, group in [first, second] {
+    for alike in group {
+      answers: List<Marks> = alike.marks.map(units => Hundredths.units(units))
+      for _ in 0..alike.candidates { made.add(Candidate { paper, total: 0, answers }) }
+    }
+  }
+
+  made
 }

@@ -14,6 +14,10 @@ pub data Group { paper: Paper, tallies: List<Tally> }
 
 pub fn Group.size(self) -> Size { @tallies.sum(tally => tally.candidates) }
 
+// The candidates of one paper who have the same shared score. `won` has their marks on each
+// question, added up in hundredths.
+pub data Band { candidates: Size, won: List<Int> }
+
 // A total, in steps, and the marks on each of one paper's shared questions.
 type Sheet { total: Size, answers: List<Marks> }
 
@@ -77,4 +81,22 @@ pub fn Scores.group(self, paper: Size, questions: [Size]) -> Group {
 
   tallies.sort_by(tally => (tally.total, tally.shared))
   Group { paper: sitting.paper, tallies }
+}
+
+// Returns the paper's candidates by their score on these questions.
+pub fn Scores.bands(self, paper: Size, questions: [Size]) -> Map<Marks, Band> {
+  sitting = @sittings[paper]
+  columns = sitting.columns(questions)
+  var bands = Map<Marks, Band>()
+  for sheet, candidates in sitting.sheets {
+    edit band = bands.get_or_insert_by(sheet.won(columns), () => Band {
+      candidates: 0,
+      won: List.filled(columns.size, 0),
+    })
+
+    band.candidates += candidates
+    for at, column in columns { band.won[at] += candidates * sheet.answers[column].units }
+  }
+
+  bands
 }

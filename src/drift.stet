@@ -1,0 +1,72 @@
+// Finds the question on which two papers' candidates differ most, among those of one shared score.
+import big { Integer }
+import ./marks { Marks }
+import ./plan { Plan }
+import ./scores { Band }
+
+// `percent` is of the question's marks, and is rounded up.
+pub data Drift { question: Size, percent: Int, is_easier_on_second: Bool }
+
+// Luck is this percentage, divided by the square root of the weights' sum.
+const luck = 150
+
+// Fractions that are to be added up. Those with one denominator are added as they come, which
+// keeps the big numbers few: a million candidates can't make 1,500 different denominators.
+type Terms = Map<Int, i128>
+
+// Returns the question with the largest drift, if that's too large. The bands are those of the two
+// papers' candidates, scored on `questions`.
+pub fn find(
+  plan: Plan,
+  questions: [Size],
+  first: Map<Marks, Band>,
+  second: Map<Marks, Band>,
+) -> Drift? {
+  var weights: Terms = Map(), gains = List.filled(questions.size, Map<Int, i128>())
+  for score, a in first {
+    b = second.get(score) else continue
+    both = a.candidates + b.candidates
+    weights.get_or_insert(both, 0) += i128(a.candidates) * b.candidates
+
+    // This is the weight times the difference of the two averages, which cancels their divisors.
+    for at in 0..questions.size {
+      gains[at].get_or_insert(both, 0) += i128(a.candidates) * b.won[at]
+        - i128(b.candidates) * a.won[at]
+    }
+  }
+
+  // Every sum has the same denominator, so a drift is 100 * gain / (weight * out_of) percent.
+  (weight, denominator) = add_up(weights)
+  gain = gains.map(terms => add_up(terms).0)
+  out_of = questions.map(question => plan.shared[question].max.units)
+  var worst = 0
+  for at in 1..questions.size {
+    if is_above(gain[at].abs().mul_int(out_of[worst]), gain[worst].abs().mul_int(out_of[at])) {
+      worst = at
+    }
+  }
+
+  (top, bottom) = (gain[worst].abs().mul_int(100), weight.mul_int(out_of[worst]))
+  if not is_above(top, bottom.mul_int(plan.max_drift)) { return none }
+
+  // Both sides are squared, so that no root is rounded.
+  if not is_above(top.pow(2).mul(weight), bottom.mul_int(luck).pow(2).mul(denominator)) {
+    return none
+  }
+
+  percent = top.div_rounded(bottom, :up)?.to_int() else panic("a drift is at most 100%")
+  Drift { question: questions[worst], percent, is_easier_on_second: not gain[worst].negative }
+}
+
+// Returns the sum's numerator and its denominator, which is the product of the terms'.
+fn add_up(terms: Terms) -> (Integer, Integer) {
+  var top = Integer.from_int(0), bottom = Integer.from_int(1)
+  for denominator, numerator in terms {
+    top = top.mul_int(denominator).add(bottom.mul(Integer.from_i128(numerator)))
+    bottom = bottom.mul_int(denominator)
+  }
+
+  (top, bottom)
+}
+
+fn is_above(a: Integer, b: Integer) -> Bool { a.compare(b) > 0 }

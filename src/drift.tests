@@ -1,5 +1,4 @@
 import ./drift_model { Answers }
-import ./marks { Hundredths }
 import ./plan { DriftLimit }
 import ./samples { answered, two_papers }
 

@@ -1,5 +1,6 @@
 // A generated exam, the files that staff would write for it, and what README.md says of it.
 // It calls none of the program's code, so that it can't share a mistake.
+import ./drift_model { Answers }
 import ./marks { Hundredths }
 
 pub type PaperNumber = Int where 0 <= it < 4
@@ -34,11 +35,24 @@ pub type Sitting { pub length: Length, has_question: [Bool; 3], batches: Batches
 // Both are parts of the scale: `place` counts its tenths, and `margin` its fiftieths.
 data Line { place: Tenths, margin: Tenths? }
 
+type QuestionNumber = Int where 0 <= it < 3
+data Leak { question: QuestionNumber, paper: PaperNumber }
+type Leaks = List<Leak> where it.size <= 2
+
+table Tolerance | max_drift: Int {
+  no_limit      | 100
+  usual         | 10
+  loose         | 40
+  strict        | 1
+}
+
 pub type Exam {
   pub sittings: [Sitting; 4],
   pub reference: PaperNumber,
   pub scale: Range,
   cutoffs: [Line; 3],
+  leaks: Leaks,
+  tolerance: Tolerance,
 }
 
 const questions = [0, 1, 2]
@@ -52,6 +66,8 @@ fn Exam.margin(self, cutoff: Int) -> Hundredths? {
   @cutoffs[cutoff].margin.map(parts => (@scale.max - @scale.min).div(50, :down) * parts)
 }
 
+fn names(chosen: [Int]) -> Text { "[{chosen.map(paper => "'P{paper}'").join(", ")}]" }
+
 pub fn Exam.plan_file(self, minimum: Int) -> Text {
   listed = papers.map(paper => {
     length = @sittings[paper].length
@@ -59,9 +75,9 @@ pub fn Exam.plan_file(self, minimum: Int) -> Text {
   })
 
   shared = questions.map(question => {
-    names =
-      papers.filter(paper => @sittings[paper].has_question[question]).map(paper => "'P{paper}'")
-    "\{'name': 'Q{question}', 'max': 2, 'papers': [{names.join(", ")}]}"
+    on = papers.filter(paper => @sittings[paper].has_question[question])
+    leaked_on = on.filter(paper => @leaks.has(Leak { question, paper }))
+    "\{'name': 'Q{question}', 'max': 2, 'papers': {names(on)}, 'leaked_on': {names(leaked_on)}}"
   })
 
   cutoffs = List.filled_by(3, cutoff => {
@@ -74,6 +90,7 @@ pub fn Exam.plan_file(self, minimum: Int) -> Text {
       'reference': 'P{@reference}',
       'scale': \{'min': {@scale.min}, 'max': {@scale.max}, 'step': {@scale.step}},
       'min_candidates': {minimum},
+      'max_drift': {@tolerance.max_drift},
       'papers': [{listed.join(", ")}],
       'shared': [{shared.join(", ")}],
       'cutoffs': [{cutoffs.join(", ")}]
@@ -115,12 +132,66 @@ fn Exam.count(self, paper: Int, is_counted: fn(Batch) -> Bool) -> Int {
 
 pub fn Exam.candidates(self, paper: Int) -> Int { @count(paper, _ => true) }
 
-pub fn Exam.has_chain(self, paper: Int, minimum: Int, hops: Int = 3) -> Bool {
+fn Exam.answers(self, paper: Int) -> List<Answers> {
+  @sittings[paper].batches.map(batch => Answers {
+    marks: List.filled_by(3, at => batch.answers[at]),
+    candidates: batch.crowd.size,
+  })
+}
+
+// Returns the questions that link the papers, and the lines that report what's set aside.
+fn Exam.screen(self, a: Int, b: Int) -> (List<Int>, Text) {
+  var kept = List<Int>(), lines = ""
+  for question in @common(a, b) {
+    if @leaks.has(Leak { question, paper: a }) or @leaks.has(Leak { question, paper: b }) {
+      lines += "  Q{question}: leaked.\n"
+    } else {
+      kept.push(question)
+    }
+  }
+
+  after_leaks = kept.size
+  while kept.size > 0 and 3 * (after_leaks - kept.size) <= after_leaks {
+    (question, percent) = drift_model.next_drift(
+      @answers(a),
+      @answers(b),
+      kept,
+      [2, 2, 2],
+      @tolerance.max_drift,
+    ) else return (kept, lines)
+    lines += "  Q{question}: {percent.abs()}% easier on P{if percent > 0 { b } else { a }}.\n"
+    kept = kept.filter(other => other != question)
+  }
+
+  ([], if lines.is_empty() { "" } else { lines + "  Too little is left to link them.\n" })
+}
+
+pub fn Exam.set_aside_sections(self, minimum: Int) -> List<Text> {
+  large = papers.filter(paper => @candidates(paper) >= minimum)
+  var sections = List<Text>()
+  for at, a in large {
+    for b in large[at + 1..] {
+      lines = @screen(a, b).1
+      if not lines.is_empty() { sections.push("Set aside between P{a} and P{b}:\n{lines}") }
+    }
+  }
+
+  sections
+}
+
+pub fn Exam.has_chain(
+  self,
+  paper: Int,
+  minimum: Int,
+  is_screened: Bool = true,
+  hops: Int = 3,
+) -> Bool {
   if paper == @reference { return true }
   hops > 0 and @candidates(paper) >= minimum and papers.any(next => {
     @common(paper, next).size > 0
       and @candidates(next) >= minimum
-      and @has_chain(next, minimum, hops - 1)
+      and @has_chain(next, minimum, is_screened, hops - 1)
+      and (not is_screened or @screen(paper, next).0.size > 0)
   })
 }
 
@@ -141,7 +212,7 @@ pub fn Exam.is_near(self, cutoff: Int, reported: [Hundredths], at: Int) -> Bool 
 
 // Returns the candidates, the percent of marks shared and the overlap, on `paper`'s side of a link.
 pub fn Exam.evidence(self, paper: Int, other: Int) -> (Int, Int, Int) {
-  both = @common(paper, other)
+  both = @screen(paper, other).0
   size = @candidates(paper)
   theirs = @sittings[other].batches.map(batch => batch.won(both))
   matched = @count(paper, batch => theirs.has(batch.won(both)))

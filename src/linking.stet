@@ -36,7 +36,7 @@ pub fn link_all(plan: Plan, scores: Scores, pairs: [Pair]) -> List<Linked?> {
   // No paper that could be linked is left out.
   claim if succeeds {
     every pair in pairs {
-      if pair.makes_link() {
+      if pair.makes_link {
         (result[pair.first] is none) == (result[pair.second] is none)
       }
     }
@@ -96,7 +96,7 @@ pub spec fn rests_on_kept(pairs: [Pair], hop: Hop) -> Bool {
   any pair in pairs {
     pair.first == min(hop.source, hop.target)
       and pair.second == max(hop.source, hop.target)
-      and pair.makes_link()
+      and pair.makes_link
       and hop.questions == pair.kept
   }
 }
@@ -144,7 +144,7 @@ pub spec fn reports_last_stage(plan: Plan, linked: Linked) -> Bool {
 
 // If the pair makes a link, there's a hop each way between its papers.
 spec fn covers(hops: [Hop], pair: Pair) -> Bool {
-  if pair.makes_link() {
+  if pair.makes_link {
     (any hop in hops { hop.source == pair.first and hop.target == pair.second })
       and (any hop in hops { hop.source == pair.second and hop.target == pair.first })
   } else {
@@ -166,7 +166,7 @@ fn possible_hops(plan: Plan, scores: Scores, pairs: [Pair]) -> List<Hop> {
     invariant every done in pairs[..at] { covers(hops, done) }
     invariant every hop in hops { rests_on_kept(pairs, hop) and is_measured(plan, scores, hop) }
 
-    if not pair.makes_link() { continue }
+    if not pair.makes_link { continue }
     (a, b, questions) = (pair.first, pair.second, pair.kept)
     (sat_a, sat_b) = (scores.group(a, questions), scores.group(b, questions))
     measured = evidence.measure(sat_a, sat_b, plan.marks_of(questions))

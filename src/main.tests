@@ -596,17 +596,22 @@ fn expect_the_rules(exam: Exam, minimum: Int) {
       expect_thin_scores(exam, rows, ran.stdout)
     } else {
       expect rows.is_empty()
-      reason = if exam.has_chain(paper, 0) {
+      reason = if exam.has_chain(paper, minimum, is_screened: false) {
+        "The questions that would link it have leaked or drifted."
+      } else if exam.has_chain(paper, 0, is_screened: false) {
         "Every chain to the reference has a paper with fewer than {minimum} candidates."
       } else {
         "No chain of shared questions leads to the reference."
       }
 
-      left_out.push("P{paper}: NOT LINKED. {reason}")
+      left_out.push("P{paper}: NOT LINKED. {reason}\n")
     }
   }
 
-  expect ran.stdout.contains(left_out.join("\n\n"))
+  set_aside = exam.set_aside_sections(minimum)
+  sections = (left_out + set_aside).map(section => "{section}\n").join("")
+  expect ["These scores", "No score"].any(thin => ran.stdout.contains("\n\n{sections}{thin}"))
+  expect ran.stdout.count("Set aside") == set_aside.size
   expect ran.stdout.count("NOT LINKED") == left_out.size
 }
 

@@ -27,7 +27,8 @@ pub fn write(plan: Plan, results: Results) -> Text {
   }
 
   for pair in results.pairs {
-    if not pair.leaked.is_empty() { sections.push(describe_set_aside(plan, pair)) }
+    if pair.leaked.is_empty() and pair.drifts.is_empty() { continue }
+    sections.push(describe_set_aside(plan, pair))
   }
 
   sections.push(describe_thin_scores(plan, results.tables))
@@ -101,7 +102,12 @@ fn describe_set_aside(plan: Plan, pair: Pair) -> Text {
   (first, second) = (plan.papers[pair.first].name, plan.papers[pair.second].name)
   var text = line("Set aside between {first} and {second}:")
   for question in pair.leaked { text += line("  {plan.shared[question].name}: leaked.") }
-  if not pair.makes_link() { text += line("  Too little is left to link them.") }
+  for found in pair.drifts {
+    easier = if found.is_easier_on_second { second } else { first }
+    text += line("  {plan.shared[found.question].name}: {found.percent}% easier on {easier}.")
+  }
+
+  if not pair.makes_link { text += line("  Too little is left to link them.") }
   text
 }
 

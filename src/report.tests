@@ -1,3 +1,4 @@
+import ./drift { Drift }
 import ./methods { Evidence }
 import ./plan { Paper }
 import ./samples { four_papers, like_groups, scored }
@@ -51,9 +52,10 @@ test "a paper's name can't forge a line of the report" {
 
 test "a question's name can't forge a line of the report" {
   var exam = four_papers([[0, 1], [0, 1]])
-  exam.shared[0].name = "Q\nR"
-  pair = Pair { first: 0, second: 1, leaked: [0], kept: [1] }
-  expect describe_set_aside(exam, pair).lines().size == 2
+  for edit question in exam.shared { question.name += "\nR" }
+  drifted = Drift { question: 1, percent: 50, is_easier_on_second: true }
+  pair = Pair { first: 0, second: 1, leaked: [0], drifts: [drifted], makes_link: false }
+  expect describe_set_aside(exam, pair).lines().size == 4
 }
 
 test "a cutoff that two candidates put out of everyone's reach is pointed out" {

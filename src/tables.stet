@@ -40,7 +40,7 @@ pub fn build(plan: Plan, scores: Scores) -> Results {
   // No paper that could be linked is left out.
   claim if succeeds {
     not result.unlinked.has(plan.reference) and every pair in result.pairs {
-      if pair.makes_link() {
+      if pair.makes_link {
         result.unlinked.has(pair.first) == result.unlinked.has(pair.second)
       }
     }

@@ -12,7 +12,21 @@ const luck = 150
 
 // Fractions that are to be added up. Those with one denominator are added as they come, which
 // keeps the big numbers few: a million candidates can't make 1,500 different denominators.
-type Terms = Map<Int, i128>
+type Terms = Map<Size, i128>
+
+// Wherever both papers have a shared score, its candidates have the same average on each question.
+spec fn have_equal_averages(first: Map<Marks, Band>, second: Map<Marks, Band>) -> Bool {
+  every score, a in first {
+    if second.get(score) is some(b) {
+      a.won.size == b.won.size
+        and every at, won in a.won { won * b.candidates == b.won[at] * a.candidates }
+    }
+  }
+}
+
+spec fn are_all_zero(terms: Terms) -> Bool {
+  every _, numerator in terms { numerator == 0 }
+}
 
 // Returns the question with the largest drift, if that's too large. The bands are those of the two
 // papers' candidates, scored on `questions`.
@@ -22,14 +36,30 @@ pub fn find(
   first: Map<Marks, Band>,
   second: Map<Marks, Band>,
 ) -> Drift? {
-  var weights: Terms = Map(), gains = List.filled(questions.size, Map<Int, i128>())
+  claim if result is some(found) {
+    questions.has(found.question) and found.percent > plan.max_drift
+  }
+
+  // How many candidates have each shared score never makes a drift by itself.
+  claim if have_equal_averages(first, second) { result is none }
+
+  var weights: Terms = Map(), gains = List.filled(questions.size, Map<Size, i128>())
   for score, a in first {
+    invariant every _, weight in weights { weight >= 0 }
+    invariant if have_equal_averages(first, second) {
+      every terms in gains { are_all_zero(terms) }
+    }
+
     b = second.get(score) else continue
     both = a.candidates + b.candidates
     weights.get_or_insert(both, 0) += i128(a.candidates) * b.candidates
 
     // This is the weight times the difference of the two averages, which cancels their divisors.
     for at in 0..questions.size {
+      invariant if have_equal_averages(first, second) {
+        every terms in gains { are_all_zero(terms) }
+      }
+
       gains[at].get_or_insert(both, 0) += i128(a.candidates) * b.won[at]
         - i128(b.candidates) * a.won[at]
     }
@@ -54,12 +84,26 @@ pub fn find(
     return none
   }
 
-  percent = top.div_rounded(bottom, :up)?.to_int() else panic("a drift is at most 100%")
-  Drift { question: questions[worst], percent, is_easier_on_second: not gain[worst].negative }
+  Drift {
+    question: questions[worst],
+    percent: divide_up(top, bottom),
+    is_easier_on_second: not gain[worst].negative,
+  }
+}
+
+fn divide_up(top: Integer, bottom: Integer) -> Int {
+  claim if top.value() >= 0 and bottom.value() >= 0 {
+    bottom.value() > 0 and result * bottom.value() >= top.value()
+  }
+
+  top.div_rounded(bottom, :up)?.to_int() else panic("a drift is at most 100%")
 }
 
 // Returns the sum's numerator and its denominator, which is the product of the terms'.
 fn add_up(terms: Terms) -> (Integer, Integer) {
+  claim if are_all_zero(terms) { result.0.value() == 0 }
+  claim if every _, numerator in terms { numerator >= 0 } { result.0.value() >= 0 }
+
   var top = Integer.from_int(0), bottom = Integer.from_int(1)
   for denominator, numerator in terms {
     top = top.mul_int(denominator).add(bottom.mul(Integer.from_i128(numerator)))

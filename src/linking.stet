@@ -1,5 +1,5 @@
 // Builds the conversion table of every paper that can be linked to the reference.
-import ./chains { Chain, Hop, is_chain }
+import ./chains { Chain, Hop, have_common_question, is_chain }
 import ./conversion { Conversion }
 import ./equating { Equating, Link }
 import ./evidence { describes, has_pythons_figures, head_count }
@@ -153,8 +153,17 @@ spec fn covers(hops: [Hop], pair: Pair) -> Bool {
 }
 
 fn possible_hops(plan: Plan, scores: Scores, pairs: [Pair]) -> List<Hop> {
+  proved require are_screened(plan, scores, pairs)
+
   claim if succeeds {
     every hop in result { rests_on_kept(pairs, hop) and is_measured(plan, scores, hop) }
+  }
+
+  claim if succeeds {
+    every hop in result {
+      have_common_question(plan, hop.source, hop.target)
+        and has_enough_candidates(plan, scores, hop)
+    }
   }
 
   claim if succeeds {

@@ -65,10 +65,22 @@ pub fn find_paper(papers: [Paper], name: Str) -> Size? {
 
 pub fn Question.is_on(self, paper: Size) -> Bool { @papers.has(paper) }
 
+pub spec fn Plan.is_common(self, question: Size, a: Size, b: Size) -> Bool {
+  question < @shared.size and @shared[question].papers.has(a) and @shared[question].papers.has(b)
+}
+
 // Returns the questions that are on both papers, in the plan's order.
 pub fn Plan.common_questions(self, a: Size, b: Size) -> List<Size> {
+  claim every at: Size {
+    result.count_of(at) == if @is_common(at, a, b) { 1 } else { 0 }
+  }
+
   var common = List<Size>()
   for at, question in @shared {
+    invariant every other: Size {
+      common.count_of(other) == if other < at and @is_common(other, a, b) { 1 } else { 0 }
+    }
+
     if question.is_on(a) and question.is_on(b) { common.push(at) }
   }
 

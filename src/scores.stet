@@ -57,7 +57,15 @@ pub spec fn Scores.has_paper(self, paper: Size) -> Bool { paper < @sittings.size
 // Returns how many candidates had each of the paper's raw scores.
 pub fn Scores.by_total(self, paper: Size) -> [Size] { @sittings[paper].by_total }
 
-pub fn Scores.candidates(self, paper: Size) -> Int { @sittings[paper].sheets.values().sum() }
+pub spec fn Scores.turnout(self, paper: Size) -> Int {
+  if paper < @sittings.size { @sittings[paper].sheets.values().sum() } else { 0 }
+}
+
+pub fn Scores.candidates(self, paper: Size) -> Int {
+  claim result == @turnout(paper)
+
+  @sittings[paper].sheets.values().sum()
+}
 
 // Returns where each of these questions is in a sheet's answers.
 fn Sitting.columns(self, questions: [Size]) -> List<Size> {
@@ -67,15 +75,23 @@ fn Sitting.columns(self, questions: [Size]) -> List<Size> {
 fn Sheet.won(self, columns: [Size]) -> Marks { columns.sum(column => @answers[column]) }
 
 pub fn Scores.group(self, paper: Size, questions: [Size]) -> Group {
+  claim result.tallies.sum(tally => tally.candidates) == @turnout(paper)
+
   sitting = @sittings[paper]
   columns = sitting.columns(questions)
   var counts = Map<(Size, Marks), Int>()
   for sheet, candidates in sitting.sheets {
+    invariant counts.values().sum() + _rest.entry_list().sum(entry => entry.value)
+      == sitting.sheets.values().sum()
+
     counts.get_or_insert((sheet.total, sheet.won(columns)), 0) += candidates
   }
 
   var tallies = List<Tally>()
   for (total, shared), candidates in counts {
+    invariant tallies.sum(tally => tally.candidates) + _rest.entry_list().sum(entry => entry.value)
+      == counts.values().sum()
+
     tallies.push(Tally { total: sitting.paper.score(total), shared, candidates })
   }
 

@@ -69,13 +69,54 @@ pub fn Scores.candidates(self, paper: Size) -> Int {
 
 // Returns where each of these questions is in a sheet's answers.
 fn Sitting.columns(self, questions: [Size]) -> List<Size> {
+  claim result.size == questions.size
+    and every at, column in result { @questions.find(questions[at]) == column }
+
   questions.map(question => @questions.find(question) else panic("the question is on the paper"))
 }
 
-fn Sheet.won(self, columns: [Size]) -> Marks { columns.sum(column => @answers[column]) }
+spec fn Sheet.units_at(self, column: Size?) -> Int {
+  if column is some(at) and at < @answers.size { @answers[at].units } else { 0 }
+}
+
+fn Sheet.won(self, columns: [Size]) -> Marks {
+  claim result.units == columns.sum(column => @units_at(column))
+
+  columns.sum(column => @answers[column])
+}
+
+// The sheet's score on these questions, in hundredths. No other answer comes into it.
+spec fn Sitting.score_on(self, sheet: Sheet, questions: [Size]) -> Int {
+  questions.sum(question => sheet.units_at(@questions.find(question)))
+}
+
+spec fn Sitting.count(
+  self,
+  sheets: [MapEntry<Sheet, Int>],
+  questions: [Size],
+  total: Int,
+  shared: Int,
+) -> Int {
+  sheets.sum(entry => if entry.key.total == total and @score_on(entry.key, questions) == shared {
+    entry.value
+  } else {
+    0
+  })
+}
 
 pub fn Scores.group(self, paper: Size, questions: [Size]) -> Group {
   claim result.tallies.sum(tally => tally.candidates) == @turnout(paper)
+
+  // Each tally counts just the candidates with its total, and its score on these questions.
+  claim every tally in result.tallies {
+    own = @sittings[paper]
+    tally.candidates == own.count(
+      own.sheets.entry_list(),
+      questions,
+      tally.total.units / own.paper.step.units,
+      tally.shared.units,
+    )
+  }
 
   sitting = @sittings[paper]
   columns = sitting.columns(questions)
@@ -83,14 +124,31 @@ pub fn Scores.group(self, paper: Size, questions: [Size]) -> Group {
   for sheet, candidates in sitting.sheets {
     invariant counts.values().sum() + _rest.entry_list().sum(entry => entry.value)
       == sitting.sheets.values().sum()
+    invariant every total: Size {
+      every shared: Marks {
+        (counts.get((total, shared)) else 0)
+            + sitting.count(_rest.entry_list(), questions, total, shared.units)
+          == sitting.count(sitting.sheets.entry_list(), questions, total, shared.units)
+      }
+    }
 
-    counts.get_or_insert((sheet.total, sheet.won(columns)), 0) += candidates
+    won = sheet.won(columns)
+    prove won.units == sitting.score_on(sheet, questions)
+    counts.get_or_insert((sheet.total, won), 0) += candidates
   }
 
   var tallies = List<Tally>()
   for (total, shared), candidates in counts {
     invariant tallies.sum(tally => tally.candidates) + _rest.entry_list().sum(entry => entry.value)
       == counts.values().sum()
+    invariant every tally in tallies {
+      tally.candidates == sitting.count(
+        sitting.sheets.entry_list(),
+        questions,
+        tally.total.units / sitting.paper.step.units,
+        tally.shared.units,
+      )
+    }
 
     tallies.push(Tally { total: sitting.paper.score(total), shared, candidates })
   }

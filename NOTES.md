@@ -1,7 +1,11 @@
 # Notes
 
 ## Open questions
-None.
+- Should a question be set aside when it's outweighed by one that may have leaked? If a block has most
+  of a pair's shared marks and leaks, the rule blames the sound questions beside it. On a simulated
+  exam with a leaked block of 8 marks and two questions of 1, both questions were set aside as "easier
+  on A", and the link rested on the leaked block alone. The rule is followed as written, and README.md
+  warns of it.
 
 ## Rules that must always hold
 1. A higher raw score never converts to a lower reported score.

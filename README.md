@@ -1,9 +1,9 @@
 # equate
 
 Builds conversion tables between versions of an exam, so that nobody loses by sitting a harder
-paper. It balances the groups by the questions that the papers share, uses a simpler method where
-the evidence is thin, and points out thinly supported scores near cutoffs. The command is in Stet,
-and calls Python (src/equating.py) for the statistics.
+paper. It balances the groups by the questions that the papers share, sets aside those that leaked
+or drifted, uses a simpler method where the evidence is thin, and points out thinly supported scores
+near cutoffs. The command is in Stet, and calls Python (src/equating.py) for the links' statistics.
 
 ## Running it
 
@@ -71,6 +71,9 @@ wrong command line with 2. Invalid input leaves the old tables alone.
 - A link needs `min_candidates` on each of its two papers. That's a whole number of at least 1, and
   is 10 by default. No chain starts from, passes through or ends at a smaller group, so a paper takes
   another chain or has no table, and the report says why. The reference always has its own table.
+- A question that's known to have leaked takes `leaked_on`, which lists some of its own papers, as in
+  `"leaked_on": ["Đợt 2"]`.
+- `max_drift` is a whole percentage from 1 to 100, and is 10 by default. At 100, nothing drifts.
 
 ## The scores
 
@@ -100,6 +103,31 @@ There's a row for every raw score of every linked paper.
 Close is within a fortieth of that paper's marks, or one step if that's more. For a thin score,
 `thin_near` names the cutoffs that it's near.
 
+## Leaks and drift
+
+A question that's posted online between sittings makes the later group pass for stronger. So before
+chains are chosen, every two papers that share questions and both have `min_candidates` are screened.
+A block counts as one question. First, those with either paper in `leaked_on` are set aside. Then:
+
+1. A candidate's shared score is the sum of the pair's questions that are left. For each shared score
+   that both papers have, take the difference between their candidates' average marks on a question.
+   Its weight is a × b ÷ (a + b), where a and b count those candidates.
+2. The question's drift is the weighted average of those differences, as a percentage of its `max`.
+   With no shared score in common, there's none.
+3. The question with the largest drift either way, or the plan's first of equals, is set aside if its
+   drift is above both `max_drift` and luck, which is 150% ÷ √(the weights' sum). Nothing is rounded.
+4. That's repeated until none is set aside.
+
+A pair makes no link if it has no question left, or once drift has taken more than a third of the marks
+that known leaks left. Its papers then take other chains, or have no table. Otherwise the link rests
+on the questions kept, and for that pair alone the rest count as each paper's own. Totals stay as
+given. The report has a section for each pair with anything set aside, even if no chain uses it:
+
+    Set aside between A and B:
+      Q4: leaked.
+      Q1: 39% easier on B.
+      Too little is left to link them.
+
 ## The methods
 
 Each link has at least `min_candidates` on both papers, and uses the first method whose needs both meet.
@@ -122,6 +150,14 @@ Each is rounded down, so a correlation of 0.696 is shown as 0.69 and doesn't pas
   handful's luck moves their whole table, and two candidates can make even full marks report as 0. The
   tables are still saved, and the exit code is 0. Ten candidates make this less likely, but can't rule
   it out, so read the report's evidence and cautions.
+- **Drift can't show a small leak.** One that stays within `max_drift` or luck is kept, and luck is
+  wide for small groups: at least 21% with 100 candidates on each paper.
+- **Nor can it show a leak of most of the shared marks,** since questions are only compared with each
+  other. The sitting then passes for stronger, and the sound questions may be the ones set aside, as
+  easier on the other paper. A pair's only question or block never drifts. So list the leaks that you
+  know of in `leaked_on`, and give questions their own entries where you can.
+- **Candidates who never saw a leak lose beside those who did.** The leaked marks stay in the totals,
+  so the paper counts as easier, and its whole sitting gets one table.
 - **No marks and full marks needn't report as the scale's ends.** Full marks on an easier paper may
   report as less than the top.
 - **Unlike groups only get a caution,** when they're more than 0.25 standard deviations apart. Shared
@@ -147,9 +183,15 @@ succeed, and it's only tested that a valid exam's run does.
   row, and no paper has two tables, so equal scores convert alike.
 - Each row's reported score is one of the scale's steps, and is the nearest to that row's equivalent.
 - No link rests on fewer than `min_candidates`, on either of its papers.
-- A paper gets a table exactly when it's the reference, or the plan's shared questions make a chain
-  from it to the reference through groups that are all that large. The exit code is 3 if one is left
-  out, and otherwise 0.
+- Every two papers that share a question and are both that large are screened, once. Each question
+  that they share is then just one of leaked, drifted and kept, and it's leaked exactly when
+  `leaked_on` has one of the two. No drift is listed with a figure of `max_drift` or less. The report
+  is given all of these lists, and it's only tested that it prints them.
+- A pair makes a link exactly when a question is kept, and drift took no more than a third of the marks
+  that known leaks left.
+- A link's evidence and the groups that Python gets are on just the questions that its pair kept.
+- A paper gets a table exactly when it's the reference, or such links make a chain from it to the
+  reference. The exit code is 3 if one is left out, and otherwise 0.
 - A paper's equivalents are what Python answered when it was given that paper's chain, with each
   link's two groups and chosen method. The reference's are its own raw scores.
 - Each link's method follows the table above, and thinner evidence never gets a richer one. Its
@@ -160,15 +202,19 @@ succeed, and it's only tested that a valid exam's run does.
 - The command saves nothing until the tables are built, and no file but `--out`. It doesn't succeed
   without saving that file and printing the report, and a run that fails exits with 1.
 
-Those are the claims on `tables.build` and in src/main.stet and src/methods.stet. Three more proofs
+Those are the claims on `tables.build` and in src/main.stet and src/methods.stet. Five more proofs
 each cover one step:
 
 - Once a file has added a candidate, the same bytes are never counted again in that run. It's only
   tested that the run is then refused, and that files which differ are counted.
 - In `chains.find`, no paper would have a better chain through another neighbor, in NOTES.md's order
   of preference. Breaking a tie is only tested.
-- `chains.connected_papers` finds just the papers from which shared questions lead to the reference.
+- `chains.connected_papers` finds just the papers from which the given ties lead to the reference.
   The report's use of it, to say why a paper was left out, is only tested.
+- `Scores.group` counts all of a paper's candidates, by their totals and their marks on the questions
+  that it's given. So a question that's set aside reaches a link only through the totals.
+- `drift.find` finds no drift if the two papers' averages agree at each shared score that both have,
+  however many candidates have each. Adding up the marks for it is only tested.
 
 ## What's checked on every run
 
@@ -179,6 +225,9 @@ reference's range or are too few or too many, the run fails and saves nothing.
 
 - **Python's statistics,** which are the correlation, the gap between groups and the three methods.
   They're compared with cases worked by hand, and with plain models on generated groups.
+- **The size of a drift, and which question is set aside.** They're compared with cases at each limit,
+  and with a plain model on generated groups. The built program also has to find three leaked
+  questions among 20, on a simulated exam of a million candidates.
 - **Fairness to stronger and weaker sittings.** On equally hard papers whose groups both have every
   shared score, no generated mix of candidates changes a score by the percentile method, nor by the
   other two where totals rise evenly with shared scores. Beside a crowd, a small sitting's table moves
@@ -186,5 +235,5 @@ reference's range or are too few or too many, the run fails and saves nothing.
   candidates whose true abilities are known. "Before you publish" says where the balance falls short.
 - **Reading the files and counting their rows, and writing the CSV and the report,** with its
   cautions. Besides examples, the whole command runs on generated exams, and what it saves and prints
-  is checked for order, the scale, chains, evidence, support and thin scores.
+  is checked for order, the scale, chains, evidence, support, thin scores and what's set aside.
 - **Saving.** Through a kill, a power loss or a failing disk, the tables are the old ones or the new.

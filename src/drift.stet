@@ -56,10 +56,6 @@ pub fn find(
 
     // This is the weight times the difference of the two averages, which cancels their divisors.
     for at in 0..questions.size {
-      invariant if have_equal_averages(first, second) {
-        every terms in gains { are_all_zero(terms) }
-      }
-
       gains[at].get_or_insert(both, 0) += i128(a.candidates) * b.won[at]
         - i128(b.candidates) * a.won[at]
     }

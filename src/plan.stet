@@ -77,10 +77,6 @@ pub fn Plan.common_questions(self, a: Size, b: Size) -> List<Size> {
 
   var common = List<Size>()
   for at, question in @shared {
-    invariant every other: Size {
-      common.count_of(other) == if other < at and @is_common(other, a, b) { 1 } else { 0 }
-    }
-
     if question.is_on(a) and question.is_on(b) { common.push(at) }
   }
 

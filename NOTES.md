@@ -1,11 +1,10 @@
 # Notes
 
 ## Open questions
-- Should a question be set aside when it's outweighed by one that may have leaked? If a block has most
-  of a pair's shared marks and leaks, the rule blames the sound questions beside it. On a simulated
-  exam with a leaked block of 8 marks and two questions of 1, both questions were set aside as "easier
-  on A", and the link rested on the leaked block alone. The rule is followed as written, and README.md
-  warns of it.
+- What should happen when rulings would put a paper's table out of order, as when 5 is ruled to report
+  as 7 while 6 still reports as 5? Saving that breaks rule 1, dropping the ruling breaks rule 14, and
+  leaving the paper out breaks rule 9. Moving its neighbors would publish scores that nobody calculated
+  or ruled on. So the run is refused and saves nothing, until the board rules on those scores too.
 
 ## Rules that must always hold
 1. A higher raw score never converts to a lower reported score.
@@ -23,6 +22,9 @@
 11. A question that's set aside for a pair reaches their link only through the totals.
 12. No question drifts merely because one sitting has more candidates at high shared scores.
 13. Everything set aside is reported.
+14. A saved table never contradicts a ruling on its paper.
+15. Every ruling in a saved table is in the report.
+16. A ruling on one paper never changes another paper's table.
 
 ## Other rules
 - A paper is converted through one neighbor, and then along that neighbor's own chain. It takes the
@@ -42,7 +44,10 @@
   then to the scale, where a tie goes up. In the middle of a chain nothing is cut off, so a score
   that's well beyond a middle paper's range has no support.
 - The gap between two groups is rounded up to a hundredth of a standard deviation.
-- The reference's own scores can be thin too.
+- The reference's own scores can be thin too, and its rulings can earn it a caution about a cutoff.
+- A table's order is judged with all of its paper's rulings in place, and a refusal names the lowest
+  two scores that are out of order. A paper with no table has no order to break, but each of its
+  rulings must still be valid.
 - `min_candidates`, `min_support` and `max_drift` are written without a decimal point, so 10.0 is
   refused. The report writes counts with commas, as in "fewer than 1,000 candidates".
 - `leaked_on` may be empty, or name a paper twice.

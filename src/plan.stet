@@ -18,6 +18,10 @@ pub data Question { name: Name, max: PositiveMarks, papers: List<Size>, leaked_o
 // A reported score that matters, such as a pass mark. Scores within `margin` of it are near it.
 pub data Cutoff { name: Name, score: Marks, margin: Marks? = none }
 
+// What the board has ruled that a paper's raw score reports as. Rulings aren't kept in `Paper`,
+// which Python is given, so that they can't reach a link.
+pub type Rulings = Map<(Size, Marks), Marks>
+
 // Here and in the rest of the program, a paper is identified by its position in `papers`, and a
 // question by its position in `shared`.
 pub data Plan {
@@ -29,13 +33,14 @@ pub data Plan {
   min_support: Size,
   min_candidates: Headcount,  // on each paper of a link
   max_drift: DriftLimit,      // in percent of a question's marks
-} where reference < papers.size
+  rulings: Rulings = Map(),
+} where reference < papers.size, rulings.all((_, reported) => scale.has_step(reported))
 
 pub data InvalidPlan { message: Text }
 
 // The plan as the staff write it, with names in place of positions.
 data WrittenPlan is Json {
-  papers: List<Paper>,
+  papers: List<WrittenPaper>,
   reference: Name,
   shared: List<WrittenQuestion>,
   scale: Scale,
@@ -44,6 +49,15 @@ data WrittenPlan is Json {
   min_candidates: Headcount = 10,
   max_drift: DriftLimit = 10,
 }
+
+data WrittenPaper {
+  name: Name,
+  max: PositiveMarks,
+  step: PositiveMarks = 1,
+  rulings: List<WrittenRuling> = [],
+} where max.units % step.units == 0, "max must be a whole number of steps"
+
+data WrittenRuling { raw: Marks, reported: Marks }
 
 data WrittenQuestion {
   name: Name,
@@ -103,15 +117,17 @@ pub fn Plan.read(source: [u8]) -> Plan {
   for question in written.shared { columns.push(question.name) }
   check_distinct("columns of scores", columns)
 
+  papers = written.papers.map(paper => Paper { name: paper.name, max: paper.max, step: paper.step })
   plan = Plan {
-    papers: written.papers,
-    reference: position_of(written.papers, written.reference),
-    shared: written.shared.map(question => resolve(question, written.papers)),
+    papers,
+    reference: position_of(papers, written.reference),
+    shared: written.shared.map(question => resolve(question, papers)),
     scale: written.scale,
     cutoffs: written.cutoffs,
     min_support: written.min_support,
     min_candidates: written.min_candidates,
     max_drift: written.max_drift,
+    rulings: collect_rulings(written.papers, written.scale),
   }
 
   plan.check_marks()
@@ -127,6 +143,28 @@ fn resolve(question: WrittenQuestion, papers: [Paper]) -> Question {
   })
 
   Question { name: question.name, max: question.max, papers: positions, leaked_on }
+}
+
+fn collect_rulings(papers: [WrittenPaper], scale: Scale) -> Rulings {
+  var rulings: Rulings = Map()
+  for at, paper in papers {
+    for ruling in paper.rulings {
+      problem = if ruling.raw > paper.max or ruling.raw % paper.step != 0 {
+        "{show(ruling.raw)} isn't one of its raw scores"
+      } else if not scale.has_step(ruling.reported) {
+        "{show(ruling.reported)} isn't one of the scale's steps"
+      } else if rulings.has((at, ruling.raw)) {
+        "{show(ruling.raw)} is listed twice"
+      } else {
+        rulings[(at, ruling.raw)] = ruling.reported
+        continue
+      }
+
+      fail InvalidPlan { message: "rulings of \"{paper.name}\": {problem}" }
+    }
+  }
+
+  rulings
 }
 
 fn position_of(papers: [Paper], name: Str) -> Size {

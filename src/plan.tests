@@ -91,4 +91,54 @@ test "any other leaked_on is refused by name" {
   expect refusal(`"max": 8`, "\"max\": 8, \"leaked_on\": {value}").contains("leaked_on")
 }
 
+// Returns why the sample is refused once its second paper, of 20 marks in halves, has these
+// rulings.
+fn refusal_of_rulings(rulings: Str) -> Text {
+  refusal(`"max": 20`, "\"max\": 20, \"rulings\": {rulings}")
+}
+
+test "each paper has its own rulings, which may be none" {
+  first = `"max": 40, "rulings": [{"raw": 40, "reported": 10}, {"raw": 0, "reported": 0.25}]`
+  second = `"max": 20, "rulings": [{"raw": 0, "reported": 0}, {"raw": 2.5, "reported": 0}]`
+  expected: Rulings = Map.of_pairs([((0, 40), 10), ((0, 0), 0.25), ((1, 0), 0), ((1, 2.5), 0)])
+  expect Plan.read(sample.replace(`"max": 40`, first).replace(`"max": 20`, second)).rulings
+    == expected
+  expect Plan.read(sample.replace(`"max": 20`, `"max": 20, "rulings": []`)) == Plan.read(sample)
+}
+
+test "a ruling is on one of its paper's raw scores" {
+  raw = each("2.25", "20.5", "40")
+  expect refusal_of_rulings("[\{\"raw\": {raw}, \"reported\": 5}]")
+    == "rulings of \"Đợt 2\": {raw} isn't one of its raw scores"
+}
+
+test "a ruling reports one of the scale's steps" {
+  reported = each("4.1", "10.25")
+  expect refusal_of_rulings("[\{\"raw\": 5, \"reported\": {reported}}]")
+    == "rulings of \"Đợt 2\": {reported} isn't one of the scale's steps"
+}
+
+test "a raw score is ruled on only once, even if the rulings agree" {
+  again = each(`{"raw": 5, "reported": 5}`, `{"raw": 5.00, "reported": 6}`)
+  expect refusal_of_rulings(`[{"raw": 5, "reported": 5}, {"raw": 6, "reported": 6}, ` + again + "]")
+    == `rulings of "Đợt 2": 5 is listed twice`
+}
+
+test "any other rulings are refused by name" {
+  value = each(
+    "null",
+    "[5]",
+    `{"raw": 5, "reported": 5}`,
+    `[{"raw": 5}]`,
+    `[{"reported": 5}]`,
+    `[{"raw": -1, "reported": 5}]`,
+    `[{"raw": 5, "reported": -1}]`,
+    `[{"raw": 5.001, "reported": 5}]`,
+    `[{"raw": 1e30, "reported": 5}]`,
+    `[{"raw": 5, "reported": 5, "why": "thin"}]`,
+    `[{"raw": 5, "raw": 6, "reported": 5}]`,
+  )
+  expect refusal_of_rulings(value).contains("rulings")
+}
+
 test "a misspelled setting isn't ignored" { expect refusal("cutoffs", "cutofs").contains("cutofs") }

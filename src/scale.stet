@@ -12,6 +12,12 @@ pub spec fn Scale.permits(self, score: Marks) -> Bool {
   @min <= score <= @max and (score.units - @min.units) % @step.units == 0
 }
 
+pub fn Scale.has_step(self, score: Marks) -> Bool {
+  claim result == @permits(score)
+
+  @min <= score <= @max and (score - @min) % @step == 0
+}
+
 // The error is at most half a step. Both sides are multiplied by `whole`, to stay exact.
 pub spec fn Scale.is_nearest(self, reported: Marks, score: Equivalent, out_of: Marks) -> Bool {
   whole = out_of.units * 10_000

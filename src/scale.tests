@@ -15,3 +15,8 @@ test "a score that's halfway between two steps goes up" {
 test "the largest marks fit on the finest scale" {
   expect Scale { min: 0, max: 100_000, step: 0.01 }.report(100_000, 100_000) == 100_000
 }
+
+test "a scale's steps are counted from its minimum" {
+  grades = Scale { min: 3, max: 7, step: 2 }
+  expect [1, 2, 3, 4, 5, 6, 7, 9].filter(score => grades.has_step(Hundredths(score))) == [3, 5, 7]
+}

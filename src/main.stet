@@ -5,7 +5,9 @@ import cli
 import glue
 import io
 import system
+import ./conversion { OutOfOrder }
 import ./linking
+import ./marks { show }
 import ./plan { Plan }
 import ./report
 import ./score_file
@@ -68,10 +70,17 @@ fn build_tables(exam: Plan, counted: Scores) -> Results {
       linking.LinkingError(:wrong_answer(paper)) =>
         "Python's table for \"{paper}\" failed its check"
       glue.LibraryError(error) => "Python failed: {error.message}"
+      OutOfOrder(fall) => describe_fall(fall)
     }
 
     fail Failure { message }
   }
+}
+
+fn describe_fall(fall: OutOfOrder) -> Text {
+  "rulings of \"{fall.paper}\": a higher score can't report lower, but "
+    + "{show(fall.below.raw)} would report as {show(fall.below.reported)} "
+    + "and {show(fall.above.raw)} as {show(fall.above.reported)}"
 }
 
 // Bytes that have added a candidate are never counted again, whichever file they come from.

@@ -703,6 +703,44 @@ test "known leaks are listed first, and then each drift as it was measured" with
   })
 }
 
+// Gives rulings to a paper in a plan, where they're written as in `5: 4.5, 6: 5`.
+fn with_rulings(written: Str, paper: Str, rulings: Str) -> Text {
+  listed = rulings.split(',').filter_map(ruling => {
+    (raw, reported) = ruling.cut(':')
+    "\{\"raw\": {raw}, \"reported\": {try reported}}"
+  })
+
+  name = "\"name\": \"{paper}\""
+  written.replace(name, "{name}, \"rulings\": [{listed.join(", ")}]")
+}
+
+test "a ruling is saved, beside the equivalent and support that were calculated" with scenarios {
+  with_exam(() => {
+    write_file("plan", with_rulings(plan_json, "B", "3: 9.5"))
+    expect run_command("plan a b --out out").exit_code == 0
+    expect read_file("out") == table_of_a + table_of_b.replace("B,3,10,4,1,", "B,3,9.5,4,1,")
+  })
+}
+
+test "a ruling that would make a table fall leaves the old tables alone" with scenarios {
+  falls = "a higher score can't report lower, but 1 would report as 8 and 2 as"
+  with_exam(() => {
+    write_file("plan", with_rulings(plan_json, "B", "1: 8"))
+    expect_refusal("plan a b --out out", "rulings of \"B\": {falls} 7.5")
+    write_file("plan", with_rulings(plan_json, "A", "1: 8"))
+    expect_refusal("plan a b --out out", "rulings of \"A\": {falls} 5")
+  })
+}
+
+test "a paper with no table has no order for its rulings to break" with scenarios {
+  with_exam(() => {
+    write_file("plan", with_rulings(plan_json.replace(`["A", "B"]`, `["A"]`), "B", "1: 8, 2: 3"))
+    write_file("b", "paper,total\nB,1\n")
+    expect run_command("plan a b --out out").exit_code == 3
+    expect read_file("out") == table_of_a
+  })
+}
+
 // The proofs begin once the files are read, and end before anything is written. The rest of this
 // file checks the rules from one end to the other, on generated exams.
 data SavedRow {

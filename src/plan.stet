@@ -77,6 +77,9 @@ pub fn find_paper(papers: [Paper], name: Str) -> Size? {
   papers.find_where(paper => unicode.name_key(paper.name) == key)
 }
 
+// Returns the score that the board has ruled on for a raw score, if any.
+pub fn Plan.ruling(self, paper: Size, raw: Marks) -> Marks? { @rulings.get((paper, raw)) }
+
 pub fn Question.is_on(self, paper: Size) -> Bool { @papers.has(paper) }
 
 pub spec fn Plan.is_common(self, question: Size, a: Size, b: Size) -> Bool {

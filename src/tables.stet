@@ -6,7 +6,7 @@ import ./linking {
   reports_last_stage, rests_on_kept,
 }
 import ./marks { Equivalent, Marks, show }
-import ./plan { Paper, Plan }
+import ./plan { Plan }
 import ./scores { Scores }
 import ./screening { Pair, are_screened }
 import ./support { is_support, lies_near }
@@ -17,6 +17,7 @@ pub data Row {
   equivalent: Equivalent,
   support: Size,
   thin_near: List<Size> = [],  // positions in the plan's cutoffs
+  calculated: Marks? = none,   // the score that a ruling replaced, even with the same one
 }
 
 // The stages are kept so that claims can say where the rows came from.
@@ -74,6 +75,7 @@ pub spec fn keeps_the_rules(plan: Plan, scores: Scores, pairs: [Pair], table: Ta
   table.paper < plan.papers.size
     and never_falls(table.rows)
     and is_on_scale(plan, table.rows)
+    and follows_rulings(plan, table.paper, table.rows)
     and is_chain(plan, table.paper, table.chain)
     and (every hop in table.chain { is_measured(plan, scores, hop) })
     and (every hop in table.chain { has_enough_candidates(plan, scores, hop) })
@@ -93,13 +95,26 @@ spec fn never_falls(rows: [Row]) -> Bool {
   }
 }
 
-// Each row's equivalent is within the reference's range, and has the nearest permitted score.
+// Each row reports a permitted score. Its equivalent is within the reference's range, and the score
+// that was calculated for it is the nearest permitted one.
 spec fn is_on_scale(plan: Plan, rows: [Row]) -> Bool {
   out_of = plan.papers[plan.reference].max
   every row in rows {
+    calculated = row.calculated else row.reported
     0 <= row.equivalent.units <= out_of.units * 10_000
       and plan.scale.permits(row.reported)
-      and plan.scale.is_nearest(row.reported, row.equivalent, out_of)
+      and plan.scale.permits(calculated)
+      and plan.scale.is_nearest(calculated, row.equivalent, out_of)
+  }
+}
+
+// A row with a ruling on its own paper reports as ruled, and is marked for the report. No other is.
+spec fn follows_rulings(plan: Plan, paper: Size, rows: [Row]) -> Bool {
+  every row in rows {
+    match plan.rulings.get((paper, row.raw)) {
+      some(ruled) => row.reported == ruled and row.calculated is not none
+      none => row.calculated is none
+    }
   }
 }
 
@@ -125,33 +140,52 @@ spec fn points_out_thin_scores(plan: Plan, rows: [Row]) -> Bool {
 }
 
 fn table_of(plan: Plan, scores: Scores, paper: Size, linked: Linked) -> Table {
-  claim result.paper == paper and result.chain == linked.chain and result.stages == linked.stages
-  claim never_falls(result.rows) and points_out_thin_scores(plan, result.rows)
-  claim if reports_last_stage(plan, linked) {
+  claim if succeeds {
+    result.paper == paper and result.chain == linked.chain and result.stages == linked.stages
+  }
+
+  claim if succeeds {
+    never_falls(result.rows)
+      and follows_rulings(plan, paper, result.rows)
+      and points_out_thin_scores(plan, result.rows)
+  }
+
+  claim if succeeds and reports_last_stage(plan, linked) {
     is_on_scale(plan, result.rows) and shows_its_stages(plan, scores, result)
   }
 
-  rows = rows_of(plan, plan.papers[paper], linked, support.along_chain(plan, scores, linked.stages))
+  rows = rows_of(plan, paper, linked, support.along_chain(plan, scores, linked.stages))
   Table { paper, chain: linked.chain, rows, stages: proof_only(linked.stages) }
 }
 
-fn rows_of(plan: Plan, paper: Paper, linked: Linked, counts: [Size]) -> List<Row> {
-  claim result.size == linked.conversion.reported.size
-  claim every at, row in result {
-    row.raw.units == at * paper.step.units
-      and row.reported == linked.conversion.reported[at]
-      and row.equivalent == linked.on_reference()[at]
-      and row.support == counts[at]
+fn rows_of(plan: Plan, paper: Size, linked: Linked, counts: [Size]) -> List<Row> {
+  claim if succeeds {
+    result.size == linked.conversion.reported.size and every at, row in result {
+      row.raw.units == at * plan.papers[paper].step.units
+        and plan.scale.permits(row.reported)
+        and (row.calculated else row.reported) == linked.conversion.reported[at]
+        and row.equivalent == linked.on_reference()[at]
+        and row.support == counts[at]
+    }
   }
 
-  claim never_falls(result) and points_out_thin_scores(plan, result)
+  claim if succeeds {
+    never_falls(result)
+      and follows_rulings(plan, paper, result)
+      and points_out_thin_scores(plan, result)
+  }
 
-  reported = linked.conversion.reported
-  var rows = List.filled_by(reported.size, at => Row {
-    raw: paper.score(at),
-    reported: reported[at],
-    equivalent: linked.on_reference()[at],
-    support: counts[at],
+  published = linked.conversion.with_rulings(plan, paper)
+  reported = published.reported
+  var rows = List.filled_by(reported.size, at => {
+    raw = plan.papers[paper].score(at)
+    Row {
+      raw,
+      reported: reported[at],
+      equivalent: linked.on_reference()[at],
+      support: counts[at],
+      calculated: plan.ruling(paper, raw).map(_ => linked.conversion.reported[at]),
+    }
   })
 
   for position, cutoff in plan.cutoffs {

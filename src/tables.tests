@@ -1,4 +1,4 @@
-import ./plan { Cutoff }
+import ./plan { Cutoff, Paper }
 import ./samples { four_papers, like_groups, scored }
 
 test "a thin score names every cutoff that it's near" {
@@ -48,4 +48,17 @@ test "a name can't run as a formula, or spill into the next column" {
   exam.cutoffs = [Cutoff { name: "Pass, barely", score: 0 }]
   results = build(exam, like_groups(exam, [(0, 5, 1), (1, 5, 1), (2, 5, 1), (3, 5, 1)]))
   expect to_csv(exam, results.tables).lines()[1] == `"'=A1","0","0","0","0","Pass, barely"`
+}
+
+test "a ruling changes only its own row's score, and what's near a cutoff on its own paper" {
+  exam = Plan { ..four_papers([[0, 1], [1, 2]]), cutoffs: [Cutoff { name: "Pass", score: 5 }] }
+  sat = like_groups(exam, [(0, 5, 9), (1, 6, 8), (2, 5, 7), (3, 5, 1)])
+  var expected = build(exam, sat).tables.map(table => table.rows)
+  expect expected[1][4..7].map(row => row.thin_near) == [[], [0], [0]]
+
+  // B's 5 now passes, so the pass mark falls between its 4 and its 5.
+  expected[1][4].thin_near = [0]
+  expected[1][5] = Row { ..expected[1][5], reported: 5, calculated: 4 }
+  ruled = Plan { ..exam, rulings: Map.of_pairs([((1, 5), 5)]) }
+  expect build(ruled, sat).tables.map(table => table.rows) == expected
 }

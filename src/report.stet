@@ -37,12 +37,16 @@ pub fn write(plan: Plan, results: Results) -> Text {
 
 fn line(text: Str) -> Text { printf.replace_control_chars(text) + "\n" }
 
-// Only the first hop is described, since the rest are under their own papers.
 fn describe_table(plan: Plan, table: Table) -> Text {
+  describe_chain(plan, table) + describe_uncrossed(plan, table) + describe_rulings(table)
+}
+
+// Only the first hop is described, since the rest are under their own papers.
+fn describe_chain(plan: Plan, table: Table) -> Text {
   name = plan.papers[table.paper].name
   first = table.chain.first() else return line("{name}: the reference")
   route = table.chain.map(hop => plan.papers[hop.target].name).join(" -> ")
-  line("{name} -> {route}") + describe_hop(plan, first) + describe_uncrossed(plan, table)
+  line("{name} -> {route}") + describe_hop(plan, first)
 }
 
 // A table that lies wholly on one side of a cutoff may have no score near it. It decides that
@@ -56,6 +60,17 @@ fn describe_uncrossed(plan: Plan, table: Table) -> Text {
     } else if reaching == table.rows.size and cutoff.score > plan.scale.min {
       text += line("  Caution: even a zero on this paper reaches {title(cutoff)}.")
     }
+  }
+
+  text
+}
+
+fn describe_rulings(table: Table) -> Text {
+  var text = ""
+  for row in table.rows {
+    calculated = row.calculated else continue
+    ruling = "{show(row.raw)} reports as {show(row.reported)}"
+    text += line("  Ruling: {ruling} (calculated: {show(calculated)}).")
   }
 
   text

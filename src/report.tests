@@ -78,3 +78,30 @@ test "a cutoff that nobody can miss is pointed out, unless it's the bottom of th
   expect describe_uncrossed(exam, results.tables[1])
     == "  Caution: even a zero on this paper reaches Pass (5).\n"
 }
+
+test "the reference's rulings can put a cutoff beyond either end of its table" {
+  cutoffs: List<Cutoff> = [Cutoff { name: "Floor", score: 0.5 }, Cutoff { name: "Top", score: 10 }]
+  exam = Plan {
+    ..four_papers([]),
+    cutoffs,
+    rulings: Map.of_pairs([((0, 10), 9.75), ((0, 0), 0.5)]),
+  }
+
+  results = tables.build(exam, like_groups(exam, [(0, 5, 1), (1, 5, 1), (2, 5, 1), (3, 5, 1)]))
+  expect describe_table(exam, results.tables[0]) == """
+    A: the reference
+      Caution: even a zero on this paper reaches Floor (0.5).
+      Caution: even full marks on this paper miss Top (10).
+      Ruling: 0 reports as 0.5 (calculated: 0).
+      Ruling: 10 reports as 9.75 (calculated: 10).
+
+    """
+}
+
+test "a ruling that brings a cutoff within reach takes its caution away" {
+  exam = Plan { ..four_papers([[0, 1]]), cutoffs: [Cutoff { name: "Top", score: 10 }] }
+  sat = like_groups(exam, [(0, 5, 1), (1, 6, 1), (2, 5, 1), (3, 5, 1)])
+  expect write(exam, tables.build(exam, sat)).contains("Caution")
+  ruled = Plan { ..exam, rulings: Map.of_pairs([((1, 10), 10)]) }
+  expect not write(ruled, tables.build(ruled, sat)).contains("Caution")
+}

@@ -741,6 +741,168 @@ test "a paper with no table has no order for its rulings to break" with scenario
   })
 }
 
+// Papers A and B have ten marks each, and share a block of four. `more` adds to the list of papers.
+fn board_plan(settings: Str, more: Str = "") -> Text {
+  text = """
+    \{
+      'reference': 'A', 'scale': \{'min': 0, 'max': 10, 'step': 0.5}, {settings},
+      'papers': [\{'name': 'A', 'max': 10}, \{'name': 'B', 'max': 10}{more}],
+      'shared': [{question("Q", "AB", marks: 4)}]
+    }
+    """
+  text.replace("'", `"`)
+}
+
+fn one_cutoff(name: Str, score: Int, min_support: Int) -> Text {
+  "'cutoffs': [\{'name': '{name}', 'score': {score}}], 'min_support': {min_support}"
+}
+
+// Ten candidates, with totals from `lowest` to six more. In `cells`, Q and R stand for their marks
+// on blocks of four and two.
+fn ten_candidates(paper: Str, lowest: Int, cells: Str = "Q") -> Text {
+  above = [0, 1, 2, 2, 3, 3, 4, 4, 5, 6]
+  (q, r) = ([0, 1, 1, 2, 2, 2, 2, 3, 3, 4], [0, 0, 1, 1, 1, 1, 1, 1, 2, 2])
+  rows = List.filled_by(10, at => {
+    "{paper},{lowest + above[at]},{cells.replace("Q", "{q[at]}").replace("R", "{r[at]}")}\n"
+  })
+
+  rows.join("")
+}
+
+const b_linked_to_a = """
+  B -> A
+    Linked to A by the mean method.
+    Evidence: 10 candidates, 40% of marks shared, correlation 0.94, overlap 100%.
+    The linear method would need 100 candidates on each paper.
+  """
+
+fn run_two_papers(written: Str, lowest_on_b: Int = 3) -> CommandResult {
+  run_screening(written, "Q", [ten_candidates("A", 2), ten_candidates("B", lowest_on_b)])
+}
+
+test "a ruling moves the scores that are near a cutoff, and they're still thin" with scenarios {
+  written = with_rulings(board_plan(one_cutoff("Pass", 5, 6)), "B", "5: 5")
+  stdout = """
+    A: the reference
+
+    {b_linked_to_a}
+      Ruling: 5 reports as 5 (calculated: 4).
+
+    These scores are near a cutoff, and are supported by fewer than 6 candidates:
+    cutoff    paper  raw  reported  support
+    Pass (5)  A        4         4        5
+    Pass (5)  B        4         3        4
+    Pass (5)  B        5         5        5
+
+    """
+  with_exam(() => { expect run_two_papers(written) == CommandResult { stdout } })
+}
+
+test "rulings are reported from the lowest raw score up" with scenarios {
+  written = with_rulings(board_plan(one_cutoff("Floor", 1, 2)), "B", "9: 9.5, 0: 0")
+  stdout = """
+    A: the reference
+
+    {b_linked_to_a}
+      Ruling: 0 reports as 0 (calculated: 1).
+      Ruling: 9 reports as 9.5 (calculated: 10).
+
+    These scores are near a cutoff, and are supported by fewer than 2 candidates:
+    cutoff     paper  raw  reported  support
+    Floor (1)  A        0         0        0
+    Floor (1)  A        1         1        1
+    Floor (1)  B        0         0        1
+
+    """
+  with_exam(() => {
+    expect run_two_papers(written, lowest_on_b: 1) == CommandResult { stdout }
+  })
+}
+
+const paper_c = ", \{'name': 'C', 'max': 10}"
+
+test "a ruling doesn't reach a paper that's linked through its own" with scenarios {
+  block = question("R", "BC", marks: 2).replace("'", `"`)
+  chained = board_plan(one_cutoff("Pass", 5, 8), paper_c).replace(`"B"]}`, "\"B\"]}, {block}")
+  written = with_rulings(with_rulings(chained, "A", "10: 10"), "B", "6: 4.5")
+  rows = [ten_candidates("A", 2, "Q,"), ten_candidates("B", 3, "Q,R"), ten_candidates("C", 3, ",R")]
+  stdout = """
+    A: the reference
+      Ruling: 10 reports as 10 (calculated: 10).
+
+    {b_linked_to_a}
+      Ruling: 6 reports as 4.5 (calculated: 5).
+
+    C -> B -> A
+      Linked to B by the mean method.
+      Evidence: 10 candidates, 20% of marks shared, correlation 0.91, overlap 100%.
+      The linear method would need 100 candidates on each paper.
+
+    These scores are near a cutoff, and are supported by fewer than 8 candidates:
+    cutoff    paper  raw  reported  support
+    Pass (5)  A        4         4        5
+    Pass (5)  A        5         5        6
+    Pass (5)  B        6       4.5        6
+    Pass (5)  B        7         6        5
+    Pass (5)  C        5         4        5
+    Pass (5)  C        6         5        6
+
+    """
+  with_exam(() => {
+    expect run_screening(written, "Q,R", rows) == CommandResult { stdout }
+  })
+}
+
+test "rulings don't give a paper a table" with scenarios {
+  written = with_rulings(with_rulings(board_plan("'cutoffs': []", paper_c), "B", ""), "C", "5: 5")
+  rows = [ten_candidates("A", 2), ten_candidates("B", 3), ten_candidates("C", 2, "")]
+  stdout = """
+    A: the reference
+
+    {b_linked_to_a}
+
+    C: NOT LINKED. No chain of shared questions leads to the reference.
+
+    The plan has no cutoffs to check.
+
+    """
+  with_exam(() => {
+    expect run_screening(written, "Q", rows)
+      == CommandResult { exit_code: 3, stdout, stderr: "equate: 1 paper couldn't be linked\n" }
+    expect saved_papers() == ["A", "B"]
+  })
+}
+
+test "a caution goes by the ruled score, and comes before the rulings" with scenarios {
+  in_halves = board_plan(one_cutoff("Top", 9, 0)).replace(`"B", "max"`, `"B", "step": 0.5, "max"`)
+  written = with_rulings(in_halves, "B", "10: 8.5, 2.5: 2")
+  stdout = """
+    A: the reference
+
+    {b_linked_to_a}
+      Caution: even full marks on this paper miss Top (9).
+      Ruling: 2.5 reports as 2 (calculated: 1.5).
+      Ruling: 10 reports as 8.5 (calculated: 9).
+
+    No score near a cutoff is supported by fewer than 0 candidates.
+
+    """
+  with_exam(() => { expect run_two_papers(written) == CommandResult { stdout } })
+}
+
+test "an invalid ruling leaves the old tables alone" with scenarios {
+  (rulings, problem) = [
+    ("5.5: 4.5", "5.5 isn't one of its raw scores"),
+    ("5: 4.25", "4.25 isn't one of the scale's steps"),
+    ("5: 5, 5: 5", "5 is listed twice"),
+  ][each(0..3)]
+  with_exam(() => {
+    expect run_two_papers(with_rulings(board_plan(one_cutoff("Pass", 5, 30)), "B", rulings))
+      == CommandResult { exit_code: 1, stderr: "equate: plan: rulings of \"B\": {problem}\n" }
+    expect read_file("out") == "old"
+  })
+}
+
 // The proofs begin once the files are read, and end before anything is written. The rest of this
 // file checks the rules from one end to the other, on generated exams.
 data SavedRow {

@@ -218,3 +218,39 @@ pub fn Exam.evidence(self, paper: Int, other: Int) -> (Int, Int, Int) {
   matched = @count(paper, batch => theirs.has(batch.won(both)))
   (size, 200 * both.size / @sittings[paper].length.max, 100 * matched / size)
 }
+
+pub fn Exam.cautions(self, reported: [Hundredths]) -> Text {
+  var lines = ""
+  for cutoff in 0..3 {
+    score = @cutoff_score(cutoff)
+    title = "C{cutoff} ({score.text().without_trailing_zeros()})"
+    if reported.all(other => other < score) {
+      lines += "  Caution: even full marks on this paper miss {title}.\n"
+    } else if score > @scale.min and reported.all(other => other >= score) {
+      lines += "  Caution: even a zero on this paper reaches {title}.\n"
+    }
+  }
+
+  lines
+}
+
+// A ruling is on the raw score that's `place` tenths of the way up its paper, and moves it by
+// `shift` of the scale's steps. The moves are small, so that many tables stay in order.
+pub data Ruling { paper: PaperNumber, place: Tenths, shift: Shift }
+pub type Shift = Int where -2 <= it <= 2
+pub type Rulings = List<Ruling> where 1 <= it.size <= 4
+
+// Returns the paper's ruled scores, by raw score. A paper with no table has no `calculated` scores.
+pub fn Exam.ruled_scores(
+  self,
+  paper: Int,
+  rulings: [Ruling],
+  calculated: [Hundredths],
+) -> Map<Hundredths, Hundredths> {
+  length = @sittings[paper].length
+  Map.of(rulings.filter(ruling => ruling.paper == paper), ruling => {
+    at = 100 * length.max / length.step.units * ruling.place / 10
+    moved = (calculated.get(at) else @scale.min) + @scale.step * ruling.shift
+    (length.step * at, max(@scale.min, min(moved, @scale.max)))
+  })
+}

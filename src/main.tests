@@ -5,7 +5,7 @@ import server/scenarios {
 }
 import ./equating { Equating }
 import ./exam_model { Exam }
-import ./marks { Hundredths, Millionths }
+import ./marks { Hundredths, Millionths, show }
 
 const plan_json = """
   \{
@@ -1021,4 +1021,68 @@ test "the rules hold when a group only just meets the minimum, or only just miss
   is_short: Bool,
 ) with scenarios {
   with_exam(() => expect_the_rules(exam, exam.candidates(paper) + if is_short { 1 } else { 0 }))
+}
+
+// Returns the rows with their rulings in place, and the lines that report those.
+fn overrule(rows: [SavedRow], ruled: Map<Hundredths, Hundredths>) -> (List<SavedRow>, Text) {
+  var published = copy rows, lines = ""
+  for edit row in published {
+    score = ruled.get(row.raw) else continue
+    lines += "  Ruling: {show(row.raw)} reports as {show(score)} "
+    lines += "(calculated: {show(row.reported)}).\n"
+    row.reported = score
+  }
+
+  (published, lines)
+}
+
+fn section_of(paper: Int, printed: Str) -> Text {
+  section = printed.split_text("\n\n").first_where(part => part.starts_with("P{paper}"))
+  (section else panic("each paper is reported")) + "\n"
+}
+
+fn expect_rulings(exam: Exam, rulings: [exam_model.Ruling]) {
+  var written = exam.plan_file(1)
+  write_file("plan", written)
+  write_file("a", exam.score_file(0))
+  write_file("b", exam.score_file(1))
+  before = run_command("plan a b --out out")
+  (old_file, old_rows) = (read_file("out"), saved_rows())
+  expected = exam_model.papers.map(paper => {
+    rows = old_rows.filter(row => row.paper == "P{paper}")
+    ruled = exam.ruled_scores(paper, rulings, rows.map(row => row.reported))
+    listed = ruled.map((raw, score) => "{raw}: {score}")
+    written = with_rulings(written, "P{paper}", listed.join(", "))
+    overrule(rows, ruled)
+  })
+
+  write_file("plan", written)
+  ran = run_command("plan a b --out out")
+  if expected.find_where(((rows, _)) => not rows.map(row => row.reported).is_sorted())
+      is some(paper) {
+    expect ran.exit_code == 1 and ran.stdout == "" and read_file("out") == old_file
+    expect ran.stderr.starts_with("equate: rulings of \"P{paper}\": a higher score")
+    return
+  }
+
+  expect ran.exit_code == before.exit_code
+  saved = saved_rows()
+  for paper, (published, lines) in expected {
+    rows = saved.filter(row => row.paper == "P{paper}")
+    expect rows.map(row => SavedRow { ..row, thin_near: "" })
+      == published.map(row => SavedRow { ..row, thin_near: "" })
+    expect_thin_scores(exam, rows, ran.stdout)
+
+    link =
+      section_of(paper, before.stdout).lines().filter(line => not line.contains("on this paper"))
+    cautions = if rows.is_empty() { "" } else { exam.cautions(rows.map(row => row.reported)) }
+    expect section_of(paper, ran.stdout) == link.join("\n") + "\n" + cautions + lines
+  }
+}
+
+test "rulings are saved and reported for any exam, unless a table would fall" (
+  exam: Exam,
+  rulings: exam_model.Rulings,
+) with scenarios {
+  with_exam(() => expect_rulings(exam, rulings))
 }

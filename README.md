@@ -74,6 +74,7 @@ wrong command line with 2. Invalid input leaves the old tables alone.
 - A question that's known to have leaked takes `leaked_on`, which lists some of its own papers, as in
   `"leaked_on": ["Đợt 2"]`.
 - `max_drift` is a whole percentage from 1 to 100, and is 10 by default. At 100, nothing drifts.
+- Any paper may have `rulings`, which "The board's rulings" describes.
 
 ## The scores
 
@@ -128,6 +129,27 @@ given. The report has a section for each pair with anything set aside, even if n
       Q1: 39% easier on B.
       Too little is left to link them.
 
+## The board's rulings
+
+When the exam board rules on what a score should be, put that in its paper's entry in the plan, and
+every run will keep it. The reference can have rulings too.
+
+    {"name": "Thi bù", "max": 20, "rulings": [{"raw": 11, "reported": 5}]}
+
+`raw` is one of that paper's raw scores, and is in its list only once. `reported` is one of the scale's
+steps. The ruling becomes that row's `reported`, while its `equivalent` and `support` stay as
+calculated, so a thin score is still thin. No other paper's table changes, even one that's linked
+through this paper. What's near a cutoff, and the cautions about cutoffs, go by the published scores.
+
+The paper's section of the report ends with a line for each ruling, from the lowest raw score up, even
+if it agrees with the calculation. A paper with no table has no such lines.
+
+      Ruling: 11 reports as 5 (calculated: 4.75).
+
+**Rulings can't make a higher raw score report lower.** If they would, the run exits with 1, names the
+two scores and leaves the old tables alone. The board then has to change the ruling, or rule on the
+scores that it passes too. New score files can move those, so a ruling that once fitted may be refused.
+
 ## The methods
 
 Each link has at least `min_candidates` on both papers, and uses the first method whose needs both meet.
@@ -181,7 +203,10 @@ succeed, and it's only tested that a valid exam's run does.
 
 - In a paper's table, a higher raw score never has a lower reported score. Each raw score has one
   row, and no paper has two tables, so equal scores convert alike.
-- Each row's reported score is one of the scale's steps, and is the nearest to that row's equivalent.
+- Each row's reported score is one of the scale's steps. If its own paper has a ruling on that raw
+  score, it's the ruled one, and otherwise it's the nearest to that row's equivalent.
+- Just the rows with a ruling are marked for the report, each with the step that's nearest to its
+  equivalent as its calculated score. It's only tested that the report prints them.
 - No link rests on fewer than `min_candidates`, on either of its papers.
 - Every two papers that share a question and are both that large are screened, once. Each question
   that they share is then just one of leaked, drifted and kept, and it's leaked exactly when
@@ -198,11 +223,12 @@ succeed, and it's only tested that a valid exam's run does.
   candidates, marks shared and overlap are the lower of its two papers'. Its correlation is the lower
   of Python's two, and the gap between its groups is Python's.
 - Each row's support is counted as described above, around what Python says that it's worth on each
-  paper of its chain. The row is flagged for a cutoff exactly when it's thin and near that cutoff.
+  paper of its chain. The row is flagged for a cutoff exactly when it's thin and near that cutoff,
+  by the published scores.
 - The command saves nothing until the tables are built, and no file but `--out`. It doesn't succeed
   without saving that file and printing the report, and a run that fails exits with 1.
 
-Those are the claims on `tables.build` and in src/main.stet and src/methods.stet. Five more proofs
+Those are the claims on `tables.build` and in src/main.stet and src/methods.stet. Six more proofs
 each cover one step:
 
 - Once a file has added a candidate, the same bytes are never counted again in that run. It's only
@@ -215,11 +241,13 @@ each cover one step:
   that it's given. So a question that's set aside reaches a link only through the totals.
 - `drift.find` finds no drift if the two papers' averages agree at each shared score that both have,
   however many candidates have each. Adding up the marks for it is only tested.
+- `Conversion.with_rulings` refuses a paper's rulings exactly when its table would fall with them.
 
 ## What's checked on every run
 
 The order of a table rests on a check of Python's answer. If its equivalents fall anywhere, leave the
-reference's range or are too few or too many, the run fails and saves nothing.
+reference's range or are too few or too many, the run fails and saves nothing. The order is checked
+again once the paper's rulings are in place.
 
 ## What's only tested
 
@@ -233,6 +261,8 @@ reference's range or are too few or too many, the run fails and saves nothing.
   other two where totals rise evenly with shared scores. Beside a crowd, a small sitting's table moves
   only by its average luck. The built program is also judged on a simulated exam of 1.2 million
   candidates whose true abilities are known. "Before you publish" says where the balance falls short.
+- **That rulings leave chains, equivalents and other papers' tables alone.** Generated exams are run
+  with and without rulings, and their tables and each paper's section of the report are compared.
 - **Reading the files and counting their rows, and writing the CSV and the report,** with its
   cautions. Besides examples, the whole command runs on generated exams, and what it saves and prints
   is checked for order, the scale, chains, evidence, support, thin scores and what's set aside.

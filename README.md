@@ -197,51 +197,68 @@ Each is rounded down, so a correlation of 0.696 is shown as 0.69 and doesn't pas
 
 ## What's proved
 
-The proofs begin with the plan and the counts of candidates, once they've been read, and end with the
-tables that are handed over to be written. They hold whatever Python answers. Most are about runs that
+The proofs start from the plan and the counts of candidates, once they've been read, and end with the
+finished tables, before they're written out. So it's only tested that the saved file and the report
+show those tables, with their rulings and what was set aside. Nothing is proved about Python's
+statistics, so no proof says that a conversion is fair. Most of these rules are about runs that
 succeed, and it's only tested that a valid exam's run does.
 
-- In a paper's table, a higher raw score never has a lower reported score. Each raw score has one
-  row, and no paper has two tables, so equal scores convert alike.
-- Each row's reported score is one of the scale's steps. If its own paper has a ruling on that raw
-  score, it's the ruled one, and otherwise it's the nearest to that row's equivalent.
-- Just the rows with a ruling are marked for the report, each with the step that's nearest to its
-  equivalent as its calculated score. It's only tested that the report prints them.
-- No link rests on fewer than `min_candidates`, on either of its papers.
-- Every two papers that share a question and are both that large are screened, once. Each question
-  that they share is then just one of leaked, drifted and kept, and it's leaked exactly when
-  `leaked_on` has one of the two. No drift is listed with a figure of `max_drift` or less. The report
-  is given all of these lists, and it's only tested that it prints them.
-- A pair makes a link exactly when a question is kept, and drift took no more than a third of the marks
-  that known leaks left.
-- A link's evidence and the groups that Python gets are on just the questions that its pair kept.
-- A paper gets a table exactly when it's the reference, or such links make a chain from it to the
-  reference. The exit code is 3 if one is left out, and otherwise 0.
-- A paper's equivalents are what Python answered when it was given that paper's chain, with each
-  link's two groups and chosen method. The reference's are its own raw scores.
-- Each link's method follows the table above, and thinner evidence never gets a richer one. Its
-  candidates, marks shared and overlap are the lower of its two papers'. Its correlation is the lower
-  of Python's two, and the gap between its groups is Python's.
-- Each row's support is counted as described above, around what Python says that it's worth on each
-  paper of its chain. The row is flagged for a cutoff exactly when it's thin and near that cutoff,
-  by the published scores.
-- The command saves nothing until the tables are built, and no file but `--out`. It doesn't succeed
-  without saving that file and printing the report, and a run that fails exits with 1.
+**Tables**
 
-Those are the claims on `tables.build` and in src/main.stet and src/methods.stet. Six more proofs
-each cover one step:
+- Each raw score has one row, and no paper has two tables, so equal scores on a paper convert alike.
+- A higher raw score never reports lower. That's checked on every run, as the next section says, and
+  the proof is that no table escapes the check.
+- Every reported score is one of the scale's steps. It's the board's ruling, if that paper has one for
+  that raw score, and otherwise it's the step nearest to the row's equivalent.
+- For each ruling in a table, the "calculated" score is the step nearest to that row's equivalent.
+- A paper's equivalents are Python's answer for that paper's chain, given each link's two groups and
+  its method. The reference's are its own raw scores.
+- A row's support is counted as "The tables" describes, around what Python says that the score is worth
+  on each paper of its chain. The row is flagged for a cutoff exactly when it's thin and near that
+  cutoff, going by the published scores.
+
+**Leaks and drift**
+
+- Every two papers that share a question and both have `min_candidates` are screened. Each question
+  that they share is then listed just once, as leaked, drifted or kept.
+- A question counts as leaked exactly when its `leaked_on` has one of the two papers.
+- No drift is listed with a figure of `max_drift` or less. It's only tested that the figure is right,
+  and that a question which has drifted is found at all.
+- The two papers make a link exactly when a question is kept, and drift took no more than a third of
+  the marks that known leaks left.
+
+**Links**
+
+- A paper gets a table exactly when it's the reference, or a chain of those links leads from it to the
+  reference.
+- No link rests on fewer than `min_candidates`, on either of its papers.
+- A link is worked out from its candidates' totals, and their marks on just the questions that were
+  kept. It's only tested that a question which is set aside has no say in which others are kept.
+- Each link's method follows the table in "The methods", and thinner evidence never gets a richer one.
+  Its candidates, marks shared, overlap and correlation are each the lower of its two papers'. The
+  correlations and the gap between the groups are Python's.
+
+**The command**
 
 - Once a file has added a candidate, the same bytes are never counted again in that run. It's only
   tested that the run is then refused, and that files which differ are counted.
-- In `chains.find`, no paper would have a better chain through another neighbor, in NOTES.md's order
-  of preference. Breaking a tie is only tested.
-- `chains.connected_papers` finds just the papers from which the given ties lead to the reference.
-  The report's use of it, to say why a paper was left out, is only tested.
-- `Scores.group` counts all of a paper's candidates, by their totals and their marks on the questions
-  that it's given. So a question that's set aside reaches a link only through the totals.
-- `drift.find` finds no drift if the two papers' averages agree at each shared score that both have,
-  however many candidates have each. Adding up the marks for it is only tested.
-- `Conversion.with_rulings` refuses a paper's rulings exactly when its table would fall with them.
+- It saves nothing until the tables are built, and no file but `--out`. It doesn't succeed without
+  saving that file and printing the report.
+- It then exits with 3 if a paper was left out, and otherwise with 0. Any failure but a wrong command
+  line or a crash exits with 1.
+
+**Single steps**
+
+Each of these is proved of one step by itself. It's only tested that the command makes the right use
+of that step.
+
+- No paper would have a better chain through another neighbor, in NOTES.md's order of preference.
+  Breaking a tie is only tested.
+- The search that explains why a paper was left out finds just the papers that are connected to the
+  reference.
+- No drift is found if two papers' averages agree at each shared score that both have, however many
+  candidates have each. Adding up the marks for those averages is only tested.
+- A paper's rulings are refused for their order exactly when they'd make a higher raw score report lower.
 
 ## What's checked on every run
 

@@ -6,6 +6,7 @@ import server/scenarios {
 import ./equating { Equating }
 import ./exam_model { Exam }
 import ./marks { Hundredths, Millionths, show }
+import ./sample_scores
 
 const plan_json = """
   \{
@@ -700,6 +701,106 @@ test "known leaks are listed first, and then each drift as it was measured" with
     """
   with_exam(() => {
     expect run_screening(written, "Q1,Q2,Blk,K", rows) == CommandResult { stdout }
+  })
+}
+
+// The first five questions are on papers A, B and C.
+fn leaky_plan(papers: Str, others: [Text] = []) -> Text {
+  five = List.filled_by(5, at => question("Q{at + 1}", "ABC"))
+  screening_plan(papers, five + others, out_of: 20).replace("0.25", "0.5")
+}
+
+test "a leak that's been found doesn't link its paper through a tiny sitting" with scenarios {
+  rows = sample_scores.rows(sample_scores.tiny_bridge)
+  stdout = """
+    A: the reference
+
+    C -> A
+      Linked to A by the mean method.
+      Evidence: 10 candidates, 25% of marks shared, correlation 0.76, overlap 91%.
+      The linear method would need 100 candidates on each paper.
+
+    B: NOT LINKED. The questions that would link it have leaked or drifted.
+
+    Set aside between A and B:
+      Q2: 30% easier on B.
+      Q1: 33% easier on B.
+      Too little is left to link them.
+
+    The plan has no cutoffs to check.
+
+    """
+  with_exam(() => {
+    expect run_screening(leaky_plan("ABC"), "Q1,Q2,Q3,Q4,Q5", rows)
+      == CommandResult { exit_code: 3, stdout, stderr: "equate: 1 paper couldn't be linked\n" }
+    expect saved_papers() == ["A", "C"]
+  })
+}
+
+test "a paper whose best chain is barred takes the next best" with scenarios {
+  written = leaky_plan("ABCD", [question("R", "BD", marks: 4), question("S", "AD", marks: 4)])
+  rows = sample_scores.rows(sample_scores.second_bridge)
+  stdout = """
+    A: the reference
+
+    B -> D -> A
+      Linked to D by the mean method.
+      Evidence: 10 candidates, 20% of marks shared, correlation 0.82, overlap 100%.
+      The linear method would need 100 candidates on each paper.
+
+    C -> A
+      Linked to A by the mean method.
+      Evidence: 12 candidates, 25% of marks shared, correlation 0.85, overlap 80%.
+      The linear method would need 100 candidates on each paper.
+
+    D -> A
+      Linked to A by the mean method.
+      Evidence: 10 candidates, 20% of marks shared, correlation 0.82, overlap 76%.
+      The linear method would need 100 candidates on each paper.
+
+    Set aside between A and B:
+      Q2: 41% easier on B.
+      Q1: 42% easier on B.
+      Too little is left to link them.
+
+    The plan has no cutoffs to check.
+
+    """
+  with_exam(() => {
+    expect run_screening(written, "Q1,Q2,Q3,Q4,Q5,R,S", rows) == CommandResult { stdout }
+  })
+}
+
+test "a drifted question doesn't bar a chain if a link sets it aside" with scenarios {
+  written = leaky_plan("ABC", ["R1", "R2", "R3"].map(name => question(name, "BC")))
+  rows = sample_scores.rows(sample_scores.large_bridge)
+  stdout = """
+    A: the reference
+
+    B -> C -> A
+      Linked to C by the linear method.
+      Evidence: 120 candidates, 30% of marks shared, correlation 0.88, overlap 100%.
+      The percentile method would need 1,000 candidates on each paper.
+
+    C -> A
+      Linked to A by the linear method.
+      Evidence: 120 candidates, 25% of marks shared, correlation 0.82, overlap 100%.
+      The percentile method would need 1,000 candidates on each paper.
+
+    Set aside between A and B:
+      Q1: 31% easier on B.
+      Q2: 32% easier on B.
+      Too little is left to link them.
+
+    Set aside between B and C:
+      Q1: 44% easier on B.
+      Q2: 44% easier on B.
+
+    The plan has no cutoffs to check.
+
+    """
+  with_exam(() => {
+    expect run_screening(written, "Q1,Q2,Q3,Q4,Q5,R1,R2,R3", rows) == CommandResult { stdout }
   })
 }
 

@@ -1,6 +1,7 @@
 // Finds each paper's way to the reference paper, through papers that share questions.
 import ./methods { Evidence, Method, choose }
 import ./plan { Plan }
+import ./screening { Pair, has_drifted }
 
 // One step from a paper to another, with the questions and the evidence for linking them.
 pub data Hop {
@@ -32,6 +33,25 @@ pub spec fn is_chain(plan: Plan, paper: Size, hops: [Hop]) -> Bool {
   paper_at(plan, hops, 0) == paper and every at, hop in hops {
     hop.target == paper_at(plan, hops, at + 1)
       and have_common_question(plan, hop.source, hop.target)
+  }
+}
+
+// A link from `paper` on these questions, followed by `rest`, keeps a question all the way to a
+// paper where it has drifted from `paper`.
+pub spec fn carries_drift(pairs: [Pair], paper: Size, questions: [Size], rest: [Hop]) -> Bool {
+  any question in questions {
+    any end, last in rest {
+      has_drifted(pairs, paper, last.target, question)
+        and every at in 0..=end { rest[at].questions.has(question) }
+    }
+  }
+}
+
+// Some question is kept by every link between two of the chain's papers, and has drifted between
+// them. Neighbors need no test, since a link never keeps what has drifted between its own papers.
+pub spec fn is_barred(pairs: [Pair], chain: [Hop]) -> Bool {
+  any at, hop in chain {
+    carries_drift(pairs, hop.source, hop.questions, chain[at + 1..])
   }
 }
 

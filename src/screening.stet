@@ -14,6 +14,15 @@ pub data Pair {
   makes_link: Bool,
 } where first < second
 
+// The question is reported as drifted between the two papers, which may be in either order.
+pub spec fn has_drifted(pairs: [Pair], a: Size, b: Size, question: Size) -> Bool {
+  any pair in pairs {
+    pair.first == min(a, b)
+      and pair.second == max(a, b)
+      and any found in pair.drifts { found.question == question }
+  }
+}
+
 pub spec fn needs_screening(plan: Plan, scores: Scores, a: Size, b: Size) -> Bool {
   a < b < plan.papers.size
     and have_common_question(plan, a, b)

@@ -1,6 +1,6 @@
 // The finished tables, and the CSV file that holds them.
 import csv
-import ./chains { Chain, is_chain }
+import ./chains { Chain, is_barred, is_chain }
 import ./linking {
   Linked, Stage, are_stages, came_from_python, has_enough_candidates, is_measured,
   reports_last_stage, rests_on_kept,
@@ -77,6 +77,7 @@ pub spec fn keeps_the_rules(plan: Plan, scores: Scores, pairs: [Pair], table: Ta
     and is_on_scale(plan, table.rows)
     and follows_rulings(plan, table.paper, table.rows)
     and is_chain(plan, table.paper, table.chain)
+    and not is_barred(pairs, table.chain)
     and (every hop in table.chain { is_measured(plan, scores, hop) })
     and (every hop in table.chain { has_enough_candidates(plan, scores, hop) })
     and (every hop in table.chain { rests_on_kept(pairs, hop) })

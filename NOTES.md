@@ -16,8 +16,9 @@
 6. A method is never used on less evidence than it needs.
 7. A thinly supported score near a cutoff is always pointed out.
 8. No link rests on fewer candidates than the plan's minimum, on either of its papers.
-9. A paper gets a table exactly when it's the reference, or a chain of shared questions leads there
-   through groups that are all large enough, and pairs that all have enough left after screening.
+9. A paper gets a table exactly when it's the reference, or it links to a neighbor that has one, and
+   going on along that neighbor's own chain isn't barred. A link needs two groups that are large
+   enough, and enough left after screening.
 10. An exact copy of a score file never adds to the evidence.
 11. A question that's set aside for a pair reaches their link only through the totals.
 12. No question drifts merely because one sitting has more candidates at high shared scores.
@@ -25,12 +26,14 @@
 14. A saved table never contradicts a ruling on its paper.
 15. Every ruling in a saved table is in the report.
 16. A ruling on one paper never changes another paper's table.
+17. No chain carries a question all the way between two papers where it's reported as drifted.
 
 ## Other rules
-- A paper is converted through one neighbor, and then along that neighbor's own chain. It takes the
-  chain whose simplest method is richest, then the shortest, then the one whose smallest group is
-  largest, then the one whose first link has the larger share of marks, and then more candidates. The
-  order of the plan's papers breaks a tie.
+- A paper is converted through one neighbor, and then along that neighbor's own chain. Of those that
+  aren't barred, it takes the chain whose simplest method is richest, then the shortest, then the one
+  whose smallest group is largest, then the one whose first link has the larger share of marks, and then
+  more candidates. The order of the plan's papers breaks a tie. A neighbor never changes its own chain
+  to make way for another paper.
 - A chain's smallest group is among all its papers but the one being converted, so it may be the
   reference's. Any group above 100 counts as 100.
 - A link balances both of its groups to the two together, so the larger group counts for more.

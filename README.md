@@ -129,6 +129,12 @@ given. The report has a section for each pair with anything set aside, even if n
       Q1: 39% easier on B.
       Too little is left to link them.
 
+A small sitting can't show a leak, so it mustn't carry one round a pair that did. A chain is barred if
+a question that's reported as drifted between any two of its papers is kept by every link between those
+two. If one of those links sets it aside or doesn't share it, that question bars nothing. A paper goes
+through one neighbor and along that neighbor's own chain, and takes the best that isn't barred. If none
+is left, it has no table, and the report blames leaks or drift.
+
 ## The board's rulings
 
 When the exam board rules on what a score should be, put that in its paper's entry in the plan, and
@@ -178,6 +184,13 @@ Each is rounded down, so a correlation of 0.696 is shown as 0.69 and doesn't pas
   other. The sitting then passes for stronger, and the sound questions may be the ones set aside, as
   easier on the other paper. A pair's only question or block never drifts. So list the leaks that you
   know of in `leaked_on`, and give questions their own entries where you can.
+- **A leak that's been found can still get through a small sitting.** Say that it drifted between A and
+  B, and C is too small to show it. B's link to C still rests on it in each of these cases, and only
+  `leaked_on` keeps it out of all of B's links.
+  - B's chain goes through C and doesn't reach A, as when C is the reference.
+  - It reaches A, but a later link sets the question aside or doesn't share it.
+  - The question was never reported, because screening stops once too little is left to link a pair, and
+    those that were reported don't bar the chain.
 - **Candidates who never saw a leak lose beside those who did.** The leaked marks stay in the totals,
   so the paper counts as easier, and its whole sitting gets one table.
 - **No marks and full marks needn't report as the scale's ends.** Full marks on an easier paper may
@@ -229,8 +242,10 @@ succeed, and it's only tested that a valid exam's run does.
 
 **Links**
 
-- A paper gets a table exactly when it's the reference, or a chain of those links leads from it to the
-  reference.
+- A paper with a table is the reference, or has a chain of those links that leads to the reference.
+- No chain keeps a question on every link between two papers where it's listed as drifted.
+- The reference is never left out. Another paper only is if, for each paper with a table that it links
+  to, going along that paper's chain is barred.
 - No link rests on fewer than `min_candidates`, on either of its papers.
 - A link is worked out from its candidates' totals, and their marks on just the questions that were
   kept. It's only tested that a question which is set aside has no say in which others are kept.
@@ -252,8 +267,8 @@ succeed, and it's only tested that a valid exam's run does.
 Each of these is proved of one step by itself. It's only tested that the command makes the right use
 of that step.
 
-- No paper would have a better chain through another neighbor, in NOTES.md's order of preference.
-  Breaking a tie is only tested.
+- A paper's chain goes on along its neighbor's own. No other neighbor offers a better one that isn't
+  barred, in NOTES.md's order of preference. Breaking a tie is only tested.
 - The search that explains why a paper was left out finds just the papers that are connected to the
   reference.
 - No drift is found if two papers' averages agree at each shared score that both have, however many

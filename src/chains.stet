@@ -1,7 +1,7 @@
 // Finds each paper's way to the reference paper, through papers that share questions.
 import ./methods { Evidence, Method, choose }
 import ./plan { Plan }
-import ./screening { Pair, has_drifted }
+import ./screening { Drifted, Pair, has_drifted, lists_drifts }
 
 // One step from a paper to another, with the questions and the evidence for linking them.
 pub data Hop {
@@ -39,6 +39,8 @@ pub spec fn is_chain(plan: Plan, paper: Size, hops: [Hop]) -> Bool {
 // A link from `paper` on these questions, followed by `rest`, keeps a question all the way to a
 // paper where it has drifted from `paper`.
 pub spec fn carries_drift(pairs: [Pair], paper: Size, questions: [Size], rest: [Hop]) -> Bool {
+  opaque
+
   any question in questions {
     any end, last in rest {
       has_drifted(pairs, paper, last.target, question)
@@ -85,29 +87,32 @@ spec fn is_better(a: [Hop], b: [Hop]) -> Bool {
     or (ours.shared == theirs.shared and ours.candidates > theirs.candidates)
 }
 
-// The hop's source would get a better chain by taking it.
-spec fn is_missed(chains: [Chain?], hop: Hop) -> Bool {
+// The hop's source would get a better chain by taking it, and one that isn't barred.
+spec fn is_missed(pairs: [Pair], chains: [Chain?], hop: Hop) -> Bool {
   hop.source < chains.size
     and hop.target < chains.size
     and chains[hop.source] is some(taken)
     and chains[hop.target] is some(rest)
+    and not carries_drift(pairs, hop.source, hop.questions, rest)
     and is_better([hop] + rest, taken)
 }
 
 // Returns each paper's chain, which is empty for the reference and none for a paper that has none.
-pub fn find(plan: Plan, hops: [Hop]) -> List<Chain?> {
+pub fn find(plan: Plan, pairs: [Pair], hops: [Hop]) -> List<Chain?> {
   proved require every hop in hops { have_common_question(plan, hop.source, hop.target) }
   require hops.all(hop => hop.source < plan.papers.size and hop.target < plan.papers.size)
 
   claim result.size == plan.papers.size
   claim every paper, found in result {
-    if found is some(chain) { is_chain(plan, paper, chain) }
+    if found is some(chain) { is_chain(plan, paper, chain) and not is_barred(pairs, chain) }
   }
 
-  // No paper that could be linked is left out.
+  // A paper is only left out if every chain that its neighbors offer is barred.
   claim result[plan.reference] is not none
   claim every hop in hops {
-    if result[hop.target] is not none { result[hop.source] is not none }
+    if result[hop.source] is none and result[hop.target] is some(rest) {
+      carries_drift(pairs, hop.source, hop.questions, rest)
+    }
   }
 
   // Chains are made of the given hops, and so keep their evidence.
@@ -125,28 +130,48 @@ pub fn find(plan: Plan, hops: [Hop]) -> List<Chain?> {
   }
 
   // No paper would have a better chain through another of its neighbors.
-  claim every hop in hops { not is_missed(result, hop) }
+  claim every hop in hops { not is_missed(pairs, result, hop) }
 
+  drifted = screening.drifted(pairs)
   var chains: List<Chain?> = List.filled(plan.papers.size, none)
   chains[plan.reference] = List<Hop>()
   loop {
-    invariant every hop in hops { not is_missed(chains, hop) }
+    invariant every hop in hops { not is_missed(pairs, chains, hop) }
 
     // As in Dijkstra's algorithm, no chain that's still on offer outranks one that was taken.
     invariant every hop in hops {
       every found in chains {
         if chains[hop.source] is none
             and chains[hop.target] is some(rest)
+            and not carries_drift(pairs, hop.source, hop.questions, rest)
             and found is some(taken) {
           not outranks([hop] + rest, taken)
         }
       }
     }
 
-    open = hops.filter(hop => chains[hop.source] is none and chains[hop.target] is not none)
+    open = hops.filter(hop => {
+      chains[hop.source] is none
+        and chains[hop.target] is some(rest)
+        and not would_carry(drifted, hop, rest)
+    })
+
     best = open.max_by(hop => preference(extended(chains, hop))) else return chains
     chains[best.source] = extended(chains, best)
   }
+}
+
+fn would_carry(drifted: Drifted, hop: Hop, rest: [Hop]) -> Bool {
+  claim every pairs: List<Pair> {
+    if lists_drifts(drifted, pairs) {
+      result == carries_drift(pairs, hop.source, hop.questions, rest)
+    }
+  }
+
+  hop.questions.any(question => {
+    end = rest.find_where(next => not next.questions.has(question)) else rest.size
+    rest[..end].any(next => drifted.has((hop.source, next.target, question)))
+  })
 }
 
 fn extended(chains: [Chain?], hop: Hop) -> Chain {

@@ -179,20 +179,32 @@ pub fn Exam.set_aside_sections(self, minimum: Int) -> List<Text> {
   sections
 }
 
-pub fn Exam.has_chain(
-  self,
-  paper: Int,
-  minimum: Int,
-  is_screened: Bool = true,
-  hops: Int = 3,
-) -> Bool {
+// Whether shared questions lead to the reference, if nothing is set aside.
+pub fn Exam.is_connected(self, paper: Int, minimum: Int, hops: Int = 3) -> Bool {
   if paper == @reference { return true }
   hops > 0 and @candidates(paper) >= minimum and papers.any(next => {
     @common(paper, next).size > 0
       and @candidates(next) >= minimum
-      and @has_chain(next, minimum, is_screened, hops - 1)
-      and (not is_screened or @screen(paper, next).0.size > 0)
+      and @is_connected(next, minimum, hops - 1)
   })
+}
+
+// Whether each paper of the route links to the next, and the chain isn't barred.
+pub fn Exam.allows(self, route: [Int], minimum: Int) -> Bool {
+  kept = List.filled_by(route.size - 1, at => @screen(route[at], route[at + 1]).0)
+  for to in 1..route.size {
+    for from in 0..to {
+      (a, b) = (route[from], route[to])
+      if min(@candidates(a), @candidates(b)) < minimum or kept[from].is_empty() { return false }
+      set_aside = @screen(min(a, b), max(a, b)).1.lines()
+      carried = questions.filter(question => kept[from..to].all(link => link.has(question)))
+      if carried.any(question => set_aside.any(line => line.starts_with("  Q{question}: "))) {
+        return false
+      }
+    }
+  }
+
+  true
 }
 
 // How many of the paper's candidates scored close to `score`, which is in millionths of a mark.

@@ -1,5 +1,5 @@
 // Builds the conversion table of every paper that can be linked to the reference.
-import ./chains { Chain, Hop, have_common_question, is_chain }
+import ./chains { Chain, Hop, carries_drift, have_common_question, is_barred, is_chain }
 import ./conversion { Conversion }
 import ./equating { Equating, Link }
 import ./evidence { describes, has_pythons_figures, head_count }
@@ -33,11 +33,11 @@ pub fn link_all(plan: Plan, scores: Scores, pairs: [Pair]) -> List<Linked?> {
     }
   }
 
-  // No paper that could be linked is left out.
   claim if succeeds {
     every pair in pairs {
       if pair.makes_link {
-        (result[pair.first] is none) == (result[pair.second] is none)
+        is_not_missed(pairs, result, pair.first, pair.second, pair.kept)
+          and is_not_missed(pairs, result, pair.second, pair.first, pair.kept)
       }
     }
   }
@@ -46,10 +46,10 @@ pub fn link_all(plan: Plan, scores: Scores, pairs: [Pair]) -> List<Linked?> {
     if scores.by_total(at).sum() == 0 { fail LinkingError.no_candidates(paper.name) }
   }
 
-  found = chains.find(plan, possible_hops(plan, scores, pairs))
+  found = chains.find(plan, pairs, possible_hops(plan, scores, pairs))
   var entries = List<Linked?>()
   for paper, way in found {
-    invariant every at in 0..paper { (entries[at] is none) == (found[at] is none) }
+    invariant every at in 0..paper { entries[at]?.chain == found[at] }
     invariant every at, entry in entries {
       if entry is some(linked) { is_sound(plan, scores, pairs, at, linked) }
     }
@@ -58,6 +58,23 @@ pub fn link_all(plan: Plan, scores: Scores, pairs: [Pair]) -> List<Linked?> {
   }
 
   entries
+}
+
+// If the paper is left out and its neighbor isn't, the way through that neighbor is barred.
+spec fn is_not_missed(
+  pairs: [Pair],
+  entries: [Linked?],
+  paper: Size,
+  neighbor: Size,
+  questions: [Size],
+) -> Bool {
+  paper < entries.size
+    and neighbor < entries.size
+    and if entries[paper] is none and entries[neighbor] is some(linked) {
+      carries_drift(pairs, paper, questions, linked.chain)
+    } else {
+      true
+    }
 }
 
 // The paper has a real chain, and a table that reports what its scores are worth at the end of it.
@@ -69,6 +86,7 @@ pub spec fn is_sound(
   linked: Linked,
 ) -> Bool {
   is_chain(plan, paper, linked.chain)
+    and not is_barred(pairs, linked.chain)
     and (every hop in linked.chain { is_measured(plan, scores, hop) })
     and (every hop in linked.chain { has_enough_candidates(plan, scores, hop) })
     and (every hop in linked.chain { rests_on_kept(pairs, hop) })

@@ -1078,24 +1078,25 @@ fn expect_the_rules(exam: Exam, minimum: Int) {
   write_file("a", exam.score_file(0))
   write_file("b", exam.score_file(1))
   ran = run_command("plan a b --out out")
-  expect ran.exit_code
-    == if exam_model.papers.all(paper => exam.has_chain(paper, minimum)) { 0 } else { 3 }
-
   saved = saved_rows()
+  linked = exam_model.papers.filter(paper => saved.any(row => row.paper == "P{paper}"))
+  expect ran.exit_code == if linked == exam_model.papers { 0 } else { 3 }
+
+  routes = linked.map(paper => reported_route(exam, paper, ran.stdout))
   var left_out = List<Text>()
   for paper in exam_model.papers {
     rows = saved.filter(row => row.paper == "P{paper}")
-    if exam.has_chain(paper, minimum) {
-      route = reported_route(exam, paper, ran.stdout)
-      expect paper == exam.reference or route.all(stop => exam.candidates(stop) >= minimum)
+    if routes.first_where(listed => listed[0] == paper) is some(route) {
+      expect exam.allows(route, minimum) and (route.size == 1 or routes.has(copy route[1..]))
       expect_conversion(exam, paper, rows)
       expect_support(exam, route, rows)
       expect_thin_scores(exam, rows, ran.stdout)
     } else {
-      expect rows.is_empty()
-      reason = if exam.has_chain(paper, minimum, is_screened: false) {
+      expect paper != exam.reference
+        and not routes.any(rest => exam.allows([paper] + rest, minimum))
+      reason = if exam.is_connected(paper, minimum) {
         "The questions that would link it have leaked or drifted."
-      } else if exam.has_chain(paper, 0, is_screened: false) {
+      } else if exam.is_connected(paper, 0) {
         "Every chain to the reference has a paper with fewer than {minimum} candidates."
       } else {
         "No chain of shared questions leads to the reference."

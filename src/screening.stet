@@ -152,3 +152,30 @@ fn is_enough_left(plan: Plan, drifts: [Drift], kept: [Size]) -> Bool {
   drifted = plan.marks_of(drifts.map(found => found.question))
   not kept.is_empty() and drifted * 3 <= drifted + plan.marks_of(kept)
 }
+
+// Two papers, in either order, and a question that has drifted between them.
+pub type Drifted = Set<(Size, Size, Size)>
+
+pub spec fn lists_drifts(listed: Drifted, pairs: [Pair]) -> Bool {
+  every a: Size {
+    every b: Size {
+      every question: Size {
+        listed.has((a, b, question)) == has_drifted(pairs, a, b, question)
+      }
+    }
+  }
+}
+
+pub fn drifted(pairs: [Pair]) -> Drifted {
+  claim lists_drifts(result, pairs)
+
+  var listed: Drifted = Set()
+  for at, pair in pairs {
+    invariant lists_drifts(listed, pairs[..at])
+
+    listed.extend(pair.drifts.map(found => (pair.first, pair.second, found.question)))
+    listed.extend(pair.drifts.map(found => (pair.second, pair.first, found.question)))
+  }
+
+  listed
+}

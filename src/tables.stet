@@ -1,6 +1,6 @@
 // The finished tables, and the CSV file that holds them.
 import csv
-import ./chains { Chain, is_barred, is_chain }
+import ./chains { Chain, carries_drift, is_barred, is_chain }
 import ./linking {
   Linked, Stage, are_stages, came_from_python, has_enough_candidates, is_measured,
   reports_last_stage, rests_on_kept,
@@ -38,11 +38,16 @@ pub fn build(plan: Plan, scores: Scores) -> Results {
     }
   }
 
-  // No paper that could be linked is left out.
+  // A paper is only left out if it's barred from going through each neighbor that has a table.
   claim if succeeds {
     not result.unlinked.has(plan.reference) and every pair in result.pairs {
-      if pair.makes_link {
-        result.unlinked.has(pair.first) == result.unlinked.has(pair.second)
+      every table in result.tables {
+        other = if table.paper == pair.first { pair.second } else { pair.first }
+        if pair.makes_link
+            and (table.paper == pair.first or table.paper == pair.second)
+            and result.unlinked.has(other) {
+          carries_drift(result.pairs, other, pair.kept, table.chain)
+        }
       }
     }
   }
@@ -52,6 +57,7 @@ pub fn build(plan: Plan, scores: Scores) -> Results {
   var results = Results { pairs }
   for paper, entry in entries {
     invariant every table in results.tables { keeps_the_rules(plan, scores, results.pairs, table) }
+    invariant every table in results.tables { entries[table.paper]?.chain == table.chain }
     invariant every at in 0..entries.size {
       results.unlinked.has(at) == (at < paper and entries[at] is none)
     }

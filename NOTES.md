@@ -1,10 +1,7 @@
 # Notes
 
 ## Open questions
-- What should happen when rulings would put a paper's table out of order, as when 5 is ruled to report
-  as 7 while 6 still reports as 5? Saving that breaks rule 1, dropping the ruling breaks rule 14, and
-  leaving the paper out breaks rule 9. Moving its neighbors would publish scores that nobody calculated
-  or ruled on. So the run is refused and saves nothing, until the board rules on those scores too.
+None.
 
 ## Rules that must always hold
 1. A higher raw score never converts to a lower reported score.

@@ -804,6 +804,32 @@ test "a drifted question doesn't bar a chain if a link sets it aside" with scena
   })
 }
 
+test "forgetting the name after --out destroys no scores" with scenarios {
+  room_1 = "paper,total,Q\n" + sample_scores.rows(sample_scores.room_1).join("")
+  room_2 = "paper,total,Q\n" + sample_scores.rows(sample_scores.room_2).join("")
+  stdout = """
+    A: the reference
+
+    B -> A
+      Linked to A by the mean method.
+      Evidence: 20 candidates, 20% of marks shared, correlation 0.75, overlap 100%.
+      The linear method would need 100 candidates on each paper.
+
+    The plan has no cutoffs to check.
+
+    """
+  with_exam(() => {
+    write_file("plan", lettered_plan("AB", [("AB", 4)]).replace(`"AB"`, `"Q"`))
+    write_file("room1.csv", room_1)
+    write_file("room2.csv", room_2)
+    write_file("out", table_of_a.replace("\n", "\r\n"))
+    stderr = "equate: --out would overwrite room1.csv, which doesn't hold earlier tables\n"
+    expect run_command("plan --out room1.csv room2.csv") == CommandResult { exit_code: 1, stderr }
+    expect read_file("room1.csv") == room_1
+    expect run_command("plan room1.csv room2.csv --out out") == CommandResult { stdout }
+  })
+}
+
 // Gives rulings to a paper in a plan, where they're written as in `5: 4.5, 6: 5`.
 fn with_rulings(written: Str, paper: Str, rulings: Str) -> Text {
   listed = rulings.split(',').filter_map(ruling => {

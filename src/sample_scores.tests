@@ -127,3 +127,14 @@ pub const large_bridge = """
   6:01010100 0:00000000 2:00000000 7:01000000 3:00000000 19:11111110 7:10011001 10:10100001
   2:00100000 0:00000000 13:10001011 20:11111111 8:01000011 10:10101000 11:01011010 1:01000000
   """
+
+// Two rooms in which papers A and B were sat, with one shared block.
+pub const room_1 = """
+  A 17:4 17:3 12:1 14:3 1:0 9:2 15:3 6:2 10:1 14:3
+  B 4:0 4:0 14:2 10:2 16:4 10:1 8:1 10:2 7:3 8:1
+  """
+
+pub const room_2 = """
+  A 17:4 7:0 9:4 18:4 2:0 11:3 2:0 5:1 8:2 0:0
+  B 9:2 8:2 12:3 9:1 7:1 4:2 12:3 0:0 16:3 9:2
+  """

@@ -1,7 +1,8 @@
 // These tests run the real main on a simulated machine.
 import csv
 import server/scenarios {
-  CommandResult, check_all_or_nothing, check_concurrent, read_file, run_command, write_file,
+  CommandResult, check_all_or_nothing, check_concurrent, read_file, read_file_bytes, run_command,
+  write_file,
 }
 import ./equating { Equating }
 import ./exam_model { Exam }
@@ -39,6 +40,8 @@ const table_of_b = """
 
   """
 
+const old_tables = "\u{feff}paper,raw,reported,equivalent,support,thin_near\nA,0,0,0,1,\n"
+
 // Paper B is one mark harder than paper A.
 fn with_exam(scene: fn()) {
   scenarios.run(
@@ -48,7 +51,7 @@ fn with_exam(scene: fn()) {
       ("plan", plan_json),
       ("a", "paper,total,Q\nA,2,0\nA,3,1\n"),
       ("b", "paper,total,Q\nB,1,0\nB,2,1\n"),
-      ("out", "old"),
+      ("out", old_tables),
     ],
     scene,
   )
@@ -56,7 +59,7 @@ fn with_exam(scene: fn()) {
 
 fn expect_refusal(command: Str, message: Str) {
   expect run_command(command) == CommandResult { exit_code: 1, stderr: "equate: {message}\n" }
-  expect read_file("out") == "old"
+  expect read_file("out") == old_tables
 }
 
 test "the tables are saved, whatever the order of the files" with scenarios {
@@ -504,7 +507,7 @@ test "a question can't have leaked on a paper that it isn't on" with scenarios {
   with_exam(() => {
     expect run_screening(written, "Q1,Q2", rows)
       == CommandResult { exit_code: 1, stderr: `equate: plan: leaked_on: "Q1" isn't on "C"` + "\n" }
-    expect read_file("out") == "old"
+    expect read_file("out") == old_tables
   })
 }
 
@@ -830,6 +833,48 @@ test "forgetting the name after --out destroys no scores" with scenarios {
   })
 }
 
+// A file that may begin as tables do, or nearly.
+data Contents { before: Lead, header: Header, rest: List<u8> }
+type Header = whole | first_bytes(HeaderBytes) | all_but(HeaderBytes)
+type HeaderBytes = Int where 0 <= it < 18
+
+table Lead        | text: Str {
+  nothing         | ""
+  byte_order_mark | "\u{feff}"
+  two_marks       | "\u{feff}\u{feff}"
+  empty_line      | "\n"
+}
+
+fn Contents.bytes(self) -> List<u8> {
+  whole = "paper,raw,reported"
+  header: Text = match @header {
+    :whole => whole
+    :first_bytes(size) => whole[..size]
+    :all_but(at) => whole[..at] + whole[at + 1..]
+  }
+
+  concat([@before.text, header, @rest])
+}
+
+test "a run replaces just the files that are empty or hold tables" (contents: Contents)
+    with scenarios {
+  held = contents.bytes()
+  is_spare = held.is_empty()
+    or held.starts_with("paper,raw,reported")
+    or held.starts_with("\u{feff}paper,raw,reported")
+  with_exam(() => {
+    write_file("out", held)
+    ran = run_command("plan a b --out out")
+    if is_spare {
+      expect ran == CommandResult { stdout: full_report }
+      expect read_file("out") == table_of_a + table_of_b
+    } else {
+      expect read_file_bytes("out") == held
+      expect ran.exit_code == 1 and ran.stdout == "" and ran.stderr.contains("overwrite out")
+    }
+  })
+}
+
 // Gives rulings to a paper in a plan, where they're written as in `5: 4.5, 6: 5`.
 fn with_rulings(written: Str, paper: Str, rulings: Str) -> Text {
   listed = rulings.split(',').filter_map(ruling => {
@@ -1026,7 +1071,7 @@ test "an invalid ruling leaves the old tables alone" with scenarios {
   with_exam(() => {
     expect run_two_papers(with_rulings(board_plan(one_cutoff("Pass", 5, 30)), "B", rulings))
       == CommandResult { exit_code: 1, stderr: "equate: plan: rulings of \"B\": {problem}\n" }
-    expect read_file("out") == "old"
+    expect read_file("out") == old_tables
   })
 }
 

@@ -1,7 +1,9 @@
 # Notes
 
 ## Open questions
-None.
+- Should `--out` look further than a file's first three columns? Rule 18 goes by the beginning
+  `paper,raw,reported`, as the ticket says. So a list of the board's rulings with that header, or tables
+  that staff have added notes to, count as earlier tables and are replaced.
 
 ## Rules that must always hold
 1. A higher raw score never converts to a lower reported score.
@@ -24,6 +26,7 @@ None.
 15. Every ruling in a saved table is in the report.
 16. A ruling on one paper never changes another paper's table.
 17. No chain carries a question all the way between two papers where it's reported as drifted.
+18. Saving never destroys a file that holds anything but earlier tables.
 
 ## Other rules
 - A paper is converted through one neighbor, and then along that neighbor's own chain. Of those that
@@ -64,5 +67,8 @@ None.
   blank cell for every column.
 - A column that isn't in the plan, a paper with no candidates, a file that's given twice and an
   output that's also an input are refused.
+- `--out` refuses a file that it can't read, and one with a byte-order mark and nothing else. Standard
+  output and error count as devices under their names in /dev and /proc/self/fd. Any other link goes by
+  the file that it leads to.
 - The tables begin with a byte-order mark, for Excel. A name that a spreadsheet could run as a
   formula gets a ' before it.

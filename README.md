@@ -39,6 +39,10 @@ It exits with 0 if every paper has a table, even a thin one, and with 3 if it sa
 had to leave out a paper that has no chain. Invalid input or any other failure exits with 1, and a
 wrong command line with 2. Invalid input leaves the old tables alone.
 
+`--out` replaces an ordinary file only if it's empty or begins with `paper,raw,reported`, with or without
+a byte-order mark. Otherwise the run exits with 1 and changes nothing, so forgetting the name after
+`--out` can't cost a score file. Devices and pipes are simply written to.
+
 ## The plan
 
     {
@@ -259,6 +263,8 @@ succeed, and it's only tested that a valid exam's run does.
   tested that the run is then refused, and that files which differ are counted.
 - It saves nothing until the tables are built, and no file but `--out`. It doesn't succeed without
   saving that file and printing the report.
+- It only saves once its check of what `--out` holds has passed. It's only tested that the check refuses
+  the right files.
 - It then exits with 3 if a paper was left out, and otherwise with 0. Any failure but a wrong command
   line or a crash exits with 1.
 
@@ -299,3 +305,4 @@ again once the paper's rulings are in place.
   cautions. Besides examples, the whole command runs on generated exams, and what it saves and prints
   is checked for order, the scale, chains, evidence, support, thin scores and what's set aside.
 - **Saving.** Through a kill, a power loss or a failing disk, the tables are the old ones or the new.
+  Of generated files at `--out`, just those that are empty or begin as tables do are replaced.

@@ -83,6 +83,25 @@ fn describe_fall(fall: OutOfOrder) -> Text {
     + "and {show(fall.above.raw)} as {show(fall.above.reported)}"
 }
 
+// These lead to an ordinary file if the shell sends the stream there, but they never replace it.
+const streams: List<Text> = [
+  "/dev/stdout", "/dev/stderr", "/dev/fd/1", "/dev/fd/2", "/proc/self/fd/1", "/proc/self/fd/2",
+]
+
+// Fails if saving there would destroy anything but earlier tables.
+fn check_replaceable(out: cli.File) {
+  if streams.has("{out}") or io.stat(out.path())?.kind != :file { return }
+
+  var start: [u8; 32] = [0; 32]
+  size = io.open(out.path()).read_at(0, edit start) catch e {
+    fail Failure { message: "--out would overwrite {out}, which can't be checked: {e}" }
+  }
+
+  if size > 0 and not tables.has_header(start[..size]) {
+    fail Failure { message: "--out would overwrite {out}, which doesn't hold earlier tables" }
+  }
+}
+
 // Bytes that have added a candidate are never counted again, whichever file they come from.
 claim before score_file.read_into(_, _, text) {
   every score_file.read_into(_, _, earlier) returned candidates {
@@ -117,6 +136,7 @@ fn run(options: Options) -> u8 {
     saved is some(path) and identical(path, options.out.path())
   }
 
+  claim before io.save_or_print(_, _) { last check_replaceable(options.out) returned _ }
   claim if succeeds { io.save_or_print returned _ }
 
   // The report is printed, and the exit code says whether a paper was left out.
@@ -133,12 +153,16 @@ fn run(options: Options) -> u8 {
   out = options.out.path()
   if io.is_same_file(options.plan.path(), out)
       or options.scores.any(file => io.is_same_file(file.path(), out)) {
-    fail Failure { message: "--out would overwrite an input" }
+    fail Failure { message: "--out would overwrite {options.out}, which is an input" }
   }
 
+  // This comes first, since the scores that were meant as an input may be missed below.
+  check_replaceable(options.out)
   exam = read_plan(options.plan)
   results = build_tables(exam, read_scores(exam, options.scores))
-  io.save_or_print(out, add => add(tables.to_csv(exam, results.tables)))
+  sheet = tables.to_csv(exam, results.tables)
+  check_replaceable(options.out)  // Something else may have been saved there meanwhile.
+  io.save_or_print(out, add => add(sheet))
   io.write_stdout(report.write(exam, results))
   if results.unlinked.is_empty() { return 0 }
   complain(exit_unlinked, "{results.unlinked.size.with_noun("paper")} couldn't be linked")

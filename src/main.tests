@@ -1,5 +1,6 @@
 // These tests run the real main on a simulated machine.
 import csv
+import file_details
 import server/scenarios {
   CommandResult, check_all_or_nothing, check_concurrent, read_file, read_file_bytes, run_command,
   write_file,
@@ -120,8 +121,8 @@ test "a mistake is explained, and leaves the old tables alone" with scenarios {
     expect_refusal("plan a x --out out", `"x": no such file or folder`)
     expect_refusal("plan a --out out", `there are no scores for "B"`)
     expect_refusal("plan a b ./a --out out", "./a is given twice")
-    expect_refusal("plan a b --out b", "--out would overwrite an input")
-    expect_refusal("plan a b --out plan", "--out would overwrite an input")
+    expect_refusal("plan a b --out b", "--out would overwrite b, which is an input")
+    expect_refusal("plan a b --out plan", "--out would overwrite plan, which is an input")
     write_file("b", "paper,total,Q\nB,1,0\nB,2,\n")
     expect_refusal("plan a b --out out", "b: line 3: Q is missing")
     write_file("plan", plan_json.replace(`"reference": "A"`, `"reference": "C"`))
@@ -830,6 +831,27 @@ test "forgetting the name after --out destroys no scores" with scenarios {
     expect run_command("plan --out room1.csv room2.csv") == CommandResult { exit_code: 1, stderr }
     expect read_file("room1.csv") == room_1
     expect run_command("plan room1.csv room2.csv --out out") == CommandResult { stdout }
+  })
+}
+
+test "the file that --out would destroy is named, though its scores are also missing"
+    with scenarios {
+  with_exam(() => {
+    expect_refusal("plan --out a b", "--out would overwrite a, which doesn't hold earlier tables")
+  })
+}
+
+test "a file that can't be read isn't replaced" with scenarios {
+  with_exam(() => {
+    scenarios.main_host().edit_disk(disk => {
+      with Fs, Disk, FileInfo, FileControl = edit disk {
+        file_details.chmod("out", 0o200) catch _ { panic("the file is ours") }
+      }
+    })
+
+    ran = run_command("plan a b --out out")
+    expect ran.exit_code == 1 and ran.stdout == "" and ran.stderr.contains("overwrite out")
+    expect read_file("out") == old_tables
   })
 }
 

@@ -242,3 +242,8 @@ pub fn to_csv(plan: Plan, tables: [Table]) -> Text {
 
   "\u{feff}" + sheet.take_text()  // Without this mark, Excel garbles Vietnamese names.
 }
+
+// Whether a file begins as `to_csv`'s text does. A spreadsheet may have dropped the mark.
+pub fn has_header(start: [u8]) -> Bool {
+  (start.strip_prefix("\u{feff}") else start).starts_with("paper,raw,reported")
+}

@@ -694,6 +694,7 @@ test "known leaks are listed first, and then each drift as it was measured" with
       Linked to A by the mean method.
       Evidence: 120 candidates, 8% of marks shared, correlation 0.99, overlap 100%.
       The linear method would need 10% of marks shared.
+      Caution: the shared questions say too little to balance these groups.
 
     Set aside between A and B:
       K: leaked.
@@ -708,10 +709,15 @@ test "known leaks are listed first, and then each drift as it was measured" with
   })
 }
 
+// Its scale goes up by half a point.
+fn plan_in_halves(papers: Str, shared: [Text], out_of: Int, settings: Str = "") -> Text {
+  screening_plan(papers, shared, settings, out_of).replace("0.25", "0.5")
+}
+
 // The first five questions are on papers A, B and C.
 fn leaky_plan(papers: Str, others: [Text] = []) -> Text {
   five = List.filled_by(5, at => question("Q{at + 1}", "ABC"))
-  screening_plan(papers, five + others, out_of: 20).replace("0.25", "0.5")
+  plan_in_halves(papers, five + others, 20)
 }
 
 test "a leak that's been found doesn't link its paper through a tiny sitting" with scenarios {
@@ -805,6 +811,42 @@ test "a drifted question doesn't bar a chain if a link sets it aside" with scena
     """
   with_exam(() => {
     expect run_screening(written, "Q1,Q2,Q3,Q4,Q5,R1,R2,R3", rows) == CommandResult { stdout }
+  })
+}
+
+test "a link with too few marks or too low a correlation has a caution" with scenarios {
+  blocks = [
+    question("Q", "AB", marks: 4),
+    question("R", "AC", marks: 4),
+    question("S", "AD", marks: 3),
+  ]
+  rows = sample_scores.rows(sample_scores.weak_links)
+  stdout = """
+    A: the reference
+
+    B -> A
+      Linked to A by the mean method.
+      Evidence: 12 candidates, 10% of marks shared, correlation 0.00, overlap 100%.
+      The linear method would need 100 candidates on each paper and a correlation of 0.50.
+      Caution: the shared questions say too little to balance these groups.
+
+    C -> A
+      Linked to A by the mean method.
+      Evidence: 12 candidates, 10% of marks shared, correlation 0.50, overlap 100%.
+      The linear method would need 100 candidates on each paper.
+
+    D -> A
+      Linked to A by the mean method.
+      Evidence: 12 candidates, 7% of marks shared, correlation 0.79, overlap 100%.
+      The linear method would need 100 candidates on each paper and 10% of marks shared.
+      Caution: the shared questions say too little to balance these groups.
+
+    The plan has no cutoffs to check.
+
+    """
+  with_exam(() => {
+    expect run_screening(plan_in_halves("ABCD", blocks, 40), "Q,R,S", rows)
+      == CommandResult { stdout }
   })
 }
 

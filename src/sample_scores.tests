@@ -138,3 +138,11 @@ pub const room_2 = """
   A 17:4 7:0 9:4 18:4 2:0 11:3 2:0 5:1 8:2 0:0
   B 9:2 8:2 12:3 9:1 7:1 4:2 12:3 0:0 16:3 9:2
   """
+
+// A shares one block with each of B, C and D. Everyone has full marks on B's.
+pub const weak_links = """
+  A 13:411 16:421 7:401 19:402 18:401 40:443 22:431 21:421 31:433 14:420 33:422 9:411
+  B 26:4-- 9:4-- 36:4-- 10:4-- 34:4-- 22:4-- 17:4-- 25:4-- 9:4-- 6:4-- 24:4-- 7:4--
+  C 33:-2- 12:-1- 10:-3- 22:-0- 31:-4- 20:-0- 28:-2- 25:-2- 20:-2- 22:-2- 31:-3- 2:-0-
+  D 24:--3 20:--1 9:--0 6:--0 34:--3 28:--3 8:--1 38:--3 25:--2 28:--3 5:--0 19:--1
+  """

@@ -1203,6 +1203,12 @@ fn reported_route(exam: Exam, paper: Int, printed: Str) -> List<Int> {
     expect lines[at + 2].starts_with("  Evidence: {min(ours.0, theirs.0)} candidate")
     expect lines[at + 2].contains(", {min(ours.1, theirs.1)}% of marks shared")
     expect lines[at + 2].ends_with("overlap {min(ours.2, theirs.2)}%.")
+
+    shown = lines[at + 2].split_text("correlation ")[1].cut(',').0
+    correlation = Hundredths.read(shown) else panic("the correlation is a number")
+    is_weak = min(ours.1, theirs.1) < 10 or correlation < 0.5
+    caution = "  Caution: the shared questions say too little to balance these groups."
+    expect section_of(paper, printed).lines().find(caution) == if is_weak { 4 } else { none }
   }
 
   route

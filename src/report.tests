@@ -44,6 +44,21 @@ test "a link says all that the next method would need" {
   ]
 }
 
+test "a link has a caution exactly when it's weak, however large or alike its groups are" {
+  evidence = Evidence {
+    candidates: each(1, 100, 1_000_000),
+    shared: each(0, 9, 10, 100),
+    correlation: each(-1, 0, 0.49, 0.5, 1),
+    overlap: each(0, 100),
+    gap: each(0, 3),
+  }
+
+  hop = Hop { source: 1, target: 0, questions: [], target_candidates: 1_000_000, evidence }
+  caution = "  Caution: the shared questions say too little to balance these groups."
+  expect describe_hop(four_papers([]), hop).lines().find(caution)
+    == if evidence.shared < 10 or evidence.correlation < 0.5 { 3 } else { none }
+}
+
 test "a paper's name can't forge a line of the report" {
   var exam = four_papers([])
   exam.papers[1] = Paper { name: "B\nC", max: 10 }

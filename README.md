@@ -174,6 +174,11 @@ Correlation is between totals and shared scores. Overlap is the share of candida
 score somebody on the other paper also got. The report shows the lower of the two papers' figures.
 Each is rounded down, so a correlation of 0.696 is shown as 0.69 and doesn't pass for 0.70.
 
+A link with under 10% of marks shared, or a correlation under 0.50, is weak. It still makes a table, and
+its own paper's section of the report says:
+
+      Caution: the shared questions say too little to balance these groups.
+
 ## Before you publish
 
 - **The thresholds are rules of thumb,** both for the methods and for thin scores.

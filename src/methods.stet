@@ -13,6 +13,9 @@ pub data Evidence {
   gap: Hundredths,           // between the groups' mean shared scores, in standard deviations
 }
 
+// The shared questions are too few, or tell too little about the totals, to show who's stronger.
+pub fn Evidence.is_weak(self) -> Bool { @shared < 10 or @correlation < 0.5 }
+
 // Shared questions show only part of a gap in ability, so no method can fully balance such groups.
 pub fn Evidence.has_unlike_groups(self) -> Bool { @gap > 0.25 }
 

@@ -94,6 +94,10 @@ fn describe_hop(plan: Plan, hop: Hop) -> Text {
     text += line("  The {richer.name} method would need {needs.join(" and ")}.")
   }
 
+  if evidence.is_weak() {
+    text += line("  Caution: the shared questions say too little to balance these groups.")
+  }
+
   if evidence.has_unlike_groups() {
     text += line(
       "  Caution: the groups are {evidence.gap} standard deviations apart on the shared questions,"

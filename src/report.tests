@@ -30,6 +30,7 @@ test "a paper's section has its whole route, and describes its own link" {
       Linked to B by the mean method.
       Evidence: 7 candidates, 20% of marks shared, correlation 0.00, overlap 100%.
       The linear method would need 100 candidates on each paper and a correlation of 0.50.
+      Caution: the shared questions say too little to balance these groups.
 
     """
 }
@@ -116,7 +117,7 @@ test "the reference's rulings can put a cutoff beyond either end of its table" {
 test "a ruling that brings a cutoff within reach takes its caution away" {
   exam = Plan { ..four_papers([[0, 1]]), cutoffs: [Cutoff { name: "Top", score: 10 }] }
   sat = like_groups(exam, [(0, 5, 1), (1, 6, 1), (2, 5, 1), (3, 5, 1)])
-  expect write(exam, tables.build(exam, sat)).contains("Caution")
+  expect write(exam, tables.build(exam, sat)).contains("Caution: even")
   ruled = Plan { ..exam, rulings: Map.of_pairs([((1, 10), 10)]) }
-  expect not write(ruled, tables.build(ruled, sat)).contains("Caution")
+  expect not write(ruled, tables.build(ruled, sat)).contains("Caution: even")
 }

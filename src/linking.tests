@@ -149,3 +149,21 @@ test "a leaked question links its paper just as a question of its own would" (
   sat = sat_by(leaky, batches)
   expect outcome(leaky, sat) == outcome(unshared, sat)
 }
+
+type PaperCount = Int where 4 <= it <= 12
+
+test "Python's work grows with the papers, and not with the pairs of them" (
+  papers: PaperCount,
+  sharing: [Set<PaperNumber>; 2],
+) {
+  // The first four papers share just the drawn questions, and the others have both.
+  others = List.filled_by(papers - 4, at => Size(at + 4))
+  lists: List<List<Size>> = sharing.map(drawn => drawn.map(paper => Size(paper)) + others)
+  var exam = four_papers(lists)
+  for at in others { exam.papers.push(Paper { name: "P{at}", max: 10 }) }
+  _ = link_exam(exam, like_groups(exam, List.filled_by(papers, paper => (paper, 5, 1))))
+
+  // A paper can be scored on the first question, on the second or on both.
+  expect Equating.correlation.calls.size <= 3 * papers
+  expect Equating.gap.calls.size < papers and Equating.follow.calls.size < papers
+}

@@ -11,7 +11,7 @@ fn routes(pairs: [(Size, Size, Size)], last_share: Percent = 20) -> List<Text> {
   var hops = List<Hop>()
   for at, (a, b, candidates) in pairs {
     shared = if at == pairs.size - 1 { last_share } else { 20 }
-    evidence = Evidence { candidates, shared, correlation: 0.8, overlap: 100, gap: 0 }
+    evidence = Evidence { candidates, shared, correlation: 0.8, overlap: 100 }
     for (source, target) in [(a, b), (b, a)] {
       target_candidates = group_size(pairs, target)
       hops.push(Hop { source, target, questions: [at], target_candidates, evidence })
@@ -92,7 +92,7 @@ fn Web.hop(self, source: Size, target: Size) -> Hop? {
   questions: List<Size> =
     [0, 1].filter_map(at => if tie.fates[at].is_kept { Size(at) } else { none })
   if source == target or questions.is_empty() { return none }
-  evidence = Evidence { candidates, shared: 20, correlation: 0.8, overlap: 100, gap: 0 }
+  evidence = Evidence { candidates, shared: 20, correlation: 0.8, overlap: 100 }
   Hop { source, target, questions, target_candidates: 500, evidence }
 }
 

@@ -1,29 +1,34 @@
-import ./methods { Method, choose }
+import ./methods { Method, are_unlike, choose }
 import ./samples { group }
 
 fn ample() -> Group { group(10, [(2, 0, 500), (8, 2, 500)]) }
 
+fn between(a: Group, b: Group, shared_marks: Marks) -> Evidence {
+  measure(summarize(a), summarize(b), shared_marks)
+}
+
 test "each figure is that of the weaker side" {
   small = group(30, [(2, 0, 3), (8, 0, 1), (2, 1, 1), (8, 1, 3)])
-  expected = Evidence { candidates: 8, shared: 6, correlation: 0.5, overlap: 50, gap: 0.51 }
-  expect measure(small, ample(), 2) == expected and measure(ample(), small, 2) == expected
+  expected = Evidence { candidates: 8, shared: 6, correlation: 0.5, overlap: 50 }
+  expect between(small, ample(), 2) == expected and between(ample(), small, 2) == expected
+  expect Equating.gap(small, ample()) == 0.51 and Equating.gap(ample(), small) == 0.51
   expect Method.linear.shortfalls(expected) == [:few_candidates, :few_shared_marks]
 }
 
 test "groups are unlike when their shared scores are over a quarter of a deviation apart" {
-  expect not measure(group(10, [(2, 0, 380), (8, 2, 620)]), ample(), 2).has_unlike_groups()
-  expect measure(group(10, [(2, 0, 370), (8, 2, 630)]), ample(), 2).has_unlike_groups()
+  expect not are_unlike(Equating.gap(group(10, [(2, 0, 380), (8, 2, 620)]), ample()))
+  expect are_unlike(Equating.gap(group(10, [(2, 0, 370), (8, 2, 630)]), ample()))
 }
 
 test "the method gets simpler as the group shrinks" {
   (size, method) = each((1000, "percentile"), (999, "linear"), (100, "linear"), (99, "mean"))
   shrunk = group(10, [(2, 0, 50), (8, 2, size - 50)])
-  expect choose(measure(shrunk, ample(), 2)).name == method
+  expect choose(between(shrunk, ample(), 2)).name == method
 }
 
 test "groups with no shared score in common aren't matched by rank" {
   apart = group(10, [(2, 0.5, 500), (8, 1.5, 500)])
-  expect Method.percentile.shortfalls(measure(apart, ample(), 2)) == [:little_overlap]
+  expect Method.percentile.shortfalls(between(apart, ample(), 2)) == [:little_overlap]
 }
 
 test "a large group whose scores don't vary, or vary backward, gets the mean method" {
@@ -32,7 +37,7 @@ test "a large group whose scores don't vary, or vary backward, gets the mean met
     (group(10, [(2, 0.1, 700), (8, 0.1, 600)]), "0.00"),
     (group(10, [(8, 0, 700), (2, 2, 600)]), "-1.00"),
   )
-  measured = measure(odd, ample(), 2)
+  measured = between(odd, ample(), 2)
   expect measured.correlation.text() == correlation and choose(measured) == :mean
 }
 
@@ -51,20 +56,20 @@ test "a correlation just below a method's need doesn't pass for it, and one righ
     (749, "0.49", "mean"),
     (499, "-0.01", "mean"),
   )
-  measured = measure(correlated(agreeing), ample(), 2)
+  measured = between(correlated(agreeing), ample(), 2)
   expect measured.correlation.text() == correlation and choose(measured).name == method
 }
 
 test "two papers with a correlation of 0.696 get the linear method" {
   both = group(10, [(2, 0, 424), (8, 0, 76), (2, 2, 76), (8, 2, 424)])
-  expect choose(measure(both, both, 2)) == :linear
+  expect choose(between(both, both, 2)) == :linear
 }
 
 test "a gap just over a quarter of a deviation isn't rounded away" {
   // The gap is 0.252.
-  expect measure(group(10, [(2, 0, 375), (8, 2, 625)]), ample(), 2).has_unlike_groups()
+  expect are_unlike(Equating.gap(group(10, [(2, 0, 375), (8, 2, 625)]), ample()))
 
   // It's exactly 0.25.
   (weak, strong) = (group(10, [(2, 0, 9), (8, 2, 7)]), group(10, [(2, 0, 7), (8, 2, 9)]))
-  expect not measure(weak, strong, 2).has_unlike_groups()
+  expect not are_unlike(Equating.gap(weak, strong))
 }

@@ -2,8 +2,8 @@
 import ./chains { Chain, Hop, carries_drift, have_common_question, is_barred, is_chain }
 import ./conversion { Conversion }
 import ./equating { Equating, Link }
-import ./evidence { describes, has_pythons_figures, head_count }
-import ./marks { Equivalent, as_equivalent }
+import ./evidence { Summary, describes, has_pythons_correlation, head_count, summarizes }
+import ./marks { Equivalent, Hundredths, as_equivalent }
 import ./methods { choose }
 import ./plan { Plan }
 import ./scores { Scores }
@@ -12,8 +12,9 @@ import ./screening { Pair, are_screened }
 // What each of a paper's raw scores is worth on one paper of its chain.
 pub data Stage { paper: Size, equivalents: List<Equivalent> }
 
-// `stages` begins with the paper itself and ends with the reference.
-pub data Linked { chain: Chain, stages: List<Stage>, conversion: Conversion }
+// `stages` begins with the paper itself and ends with the reference. `gap` is between the groups
+// of the paper's own link, and is zero for the reference.
+pub data Linked { chain: Chain, gap: Hundredths, stages: List<Stage>, conversion: Conversion }
 
 pub fn Linked.on_reference(self) -> [Equivalent] { @stages[@stages.size - 1].equivalents }
 
@@ -92,6 +93,7 @@ pub spec fn is_sound(
     and (every hop in linked.chain { rests_on_kept(pairs, hop) })
     and are_stages(plan, paper, linked.chain, linked.stages)
     and came_from_python(scores, linked.chain, linked.stages)
+    and is_pythons_gap(scores, linked.chain, linked.gap)
     and reports_last_stage(plan, linked)
 }
 
@@ -100,7 +102,7 @@ pub spec fn is_measured(plan: Plan, scores: Scores, hop: Hop) -> Bool {
   source = scores.group(hop.source, hop.questions)
   target = scores.group(hop.target, hop.questions)
   describes(hop.evidence, source, target, plan.units_of(hop.questions))
-    and has_pythons_figures(hop.evidence, source, target)
+    and has_pythons_correlation(hop.evidence, source, target)
     and hop.target_candidates == head_count(target)
 }
 
@@ -140,6 +142,19 @@ pub spec fn came_from_python(scores: Scores, chain: [Hop], stages: [Stage]) -> B
           asks_for(links[step], scores, hop) and stages[step + 1].equivalents == answer[step]
         }
     }
+}
+
+// The gap is Python's answer for the two groups of the chain's first link.
+pub spec fn is_pythons_gap(scores: Scores, chain: [Hop], gap: Hundredths) -> Bool {
+  if chain.first() is some(hop) {
+    any Equating.gap(source, target) returned found {
+      source == scores.group(hop.source, hop.questions)
+        and target == scores.group(hop.target, hop.questions)
+        and found == gap
+    }
+  } else {
+    gap == 0
+  }
 }
 
 // The link has the hop's groups, the right way round, and the method that its evidence allows.
@@ -188,24 +203,26 @@ fn possible_hops(plan: Plan, scores: Scores, pairs: [Pair]) -> List<Hop> {
     every pair in pairs { covers(result, pair) }
   }
 
-  var hops = List<Hop>()
+  var hops = List<Hop>(), summaries: Summaries = Map()
   for at, pair in pairs {
+    invariant are_summaries(scores, summaries)
     invariant every done in pairs[..at] { covers(hops, done) }
     invariant every hop in hops { rests_on_kept(pairs, hop) and is_measured(plan, scores, hop) }
 
     if not pair.makes_link { continue }
     (a, b, questions) = (pair.first, pair.second, pair.kept)
-    (sat_a, sat_b) = (scores.group(a, questions), scores.group(b, questions))
+    sat_a = summary_of(edit summaries, scores, a, questions)
+    sat_b = summary_of(edit summaries, scores, b, questions)
     measured = evidence.measure(sat_a, sat_b, plan.marks_of(questions))
     there = Hop {
       source: a,
       target: b,
       questions,
-      target_candidates: sat_b.size(),
+      target_candidates: sat_b.size,
       evidence: measured,
     }
 
-    back = Hop { ..there, source: b, target: a, target_candidates: sat_a.size() }
+    back = Hop { ..there, source: b, target: a, target_candidates: sat_a.size }
     prove is_measured(plan, scores, there)
     prove is_measured(plan, scores, back)
     hops.push(there)
@@ -215,19 +232,46 @@ fn possible_hops(plan: Plan, scores: Scores, pairs: [Pair]) -> List<Hop> {
   hops
 }
 
+// By a paper and the questions that it's scored on. Most of a paper's pairs keep the same ones.
+type Summaries = Map<(Size, List<Size>), Summary>
+
+spec fn are_summaries(scores: Scores, known: Summaries) -> Bool {
+  every key, summary in known { summarizes(summary, scores.group(key.0, key.1)) }
+}
+
+fn summary_of(
+  edit known: Summaries,
+  scores: Scores,
+  paper: Size,
+  questions: List<Size>,
+) -> Summary {
+  claim if succeeds and are_summaries(scores, old known) {
+    are_summaries(scores, known) and summarizes(result, scores.group(paper, questions))
+  }
+
+  if known.get((paper, questions)) is some(summary) { return summary }
+  made = evidence.summarize(scores.group(paper, questions))
+  known[(paper, questions)] = made
+  made
+}
+
 fn link(plan: Plan, scores: Scores, at: Size, chain: Chain) -> Linked {
   claim if succeeds {
     result.chain == chain
       and are_stages(plan, at, chain, result.stages)
       and came_from_python(scores, chain, result.stages)
+      and is_pythons_gap(scores, chain, result.gap)
       and reports_last_stage(plan, result)
   }
 
   paper = plan.papers[at]
   raw = List.filled_by(paper.score_count(), steps => as_equivalent(paper.score(steps)))
   var stages: List<Stage> = [Stage { paper: at, equivalents: raw }]
+  var gap: Hundredths = 0
   if not chain.is_empty() {
-    answer = Equating.follow(chain.map(hop => with_groups(hop, scores)))
+    links = chain.map(hop => with_groups(hop, scores))
+    gap = Equating.gap(links[0].source, links[0].target)
+    answer = Equating.follow(links)
     if answer.size != chain.size or answer.any(equivalents => equivalents.size != raw.size) {
       fail LinkingError.wrong_answer(paper.name)
     }
@@ -240,7 +284,7 @@ fn link(plan: Plan, scores: Scores, at: Size, chain: Chain) -> Linked {
   out_of = plan.papers[plan.reference].max
   conversion = Conversion.of(stages[stages.size - 1].equivalents, out_of, plan.scale)
     else fail LinkingError.wrong_answer(paper.name)
-  Linked { chain, stages, conversion }
+  Linked { chain, gap, stages, conversion }
 }
 
 fn with_groups(hop: Hop, scores: Scores) -> Link {

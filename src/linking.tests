@@ -133,10 +133,10 @@ test "however lumpy the scores are, every connected paper gets a table" (batches
   expect link_exam(exam, sat_by(exam, batches)).all(entry => entry is not none)
 }
 
-fn outcome(exam: Plan, sat: Scores) -> List<(List<Evidence>, List<Stage>)> {
+fn outcome(exam: Plan, sat: Scores) -> List<(List<Evidence>, Hundredths, List<Stage>)> {
   link_exam(exam, sat).map(entry => {
-    linked = entry else return ([], [])
-    (linked.chain.map(hop => hop.evidence), linked.stages)
+    linked = entry else return ([], 0, [])
+    (linked.chain.map(hop => hop.evidence), linked.gap, linked.stages)
   })
 }
 

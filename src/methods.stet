@@ -4,20 +4,20 @@ import ./marks { Hundredths }
 pub type Percent = Int where 0 <= it <= 100
 pub type Correlation = Hundredths where -1 <= it <= 1
 
-// Each figure but the gap is the lower of the two papers'.
+// Each figure is the lower of the two papers'.
 pub data Evidence {
   candidates: Size,
   shared: Percent,           // of the paper's marks, which come from the shared questions
   correlation: Correlation,  // between totals and shared scores
   overlap: Percent,          // of the candidates, whose shared score the other group has too
-  gap: Hundredths,           // between the groups' mean shared scores, in standard deviations
 }
 
 // The shared questions are too few, or tell too little about the totals, to show who's stronger.
 pub fn Evidence.is_weak(self) -> Bool { @shared < 10 or @correlation < 0.5 }
 
 // Shared questions show only part of a gap in ability, so no method can fully balance such groups.
-pub fn Evidence.has_unlike_groups(self) -> Bool { @gap > 0.25 }
+// The gap is between their mean shared scores, in standard deviations.
+pub fn are_unlike(gap: Hundredths) -> Bool { gap > 0.25 }
 
 // From the simplest up, with the least evidence that will do. The mean method is the last resort.
 pub table Method | candidates: Size | shared: Percent | correlation: Correlation

@@ -2,8 +2,8 @@
 import printf
 import unicode
 import ./chains { Hop }
-import ./marks { show }
-import ./methods { Method, Shortfall }
+import ./marks { Hundredths, show }
+import ./methods { Method, Shortfall, are_unlike }
 import ./plan { Cutoff, Plan }
 import ./screening { Pair }
 import ./tables { Results, Table }
@@ -46,7 +46,7 @@ fn describe_chain(plan: Plan, table: Table) -> Text {
   name = plan.papers[table.paper].name
   first = table.chain.first() else return line("{name}: the reference")
   route = table.chain.map(hop => plan.papers[hop.target].name).join(" -> ")
-  line("{name} -> {route}") + describe_hop(plan, first)
+  line("{name} -> {route}") + describe_hop(plan, first, table.gap)
 }
 
 // A table that lies wholly on one side of a cutoff may have no score near it. It decides that
@@ -78,7 +78,7 @@ fn describe_rulings(table: Table) -> Text {
 
 fn title(cutoff: Cutoff) -> Text { "{cutoff.name} ({show(cutoff.score)})" }
 
-fn describe_hop(plan: Plan, hop: Hop) -> Text {
+fn describe_hop(plan: Plan, hop: Hop, gap: Hundredths) -> Text {
   evidence = hop.evidence
   figures = [
     evidence.candidates.with_noun("candidate"),
@@ -98,9 +98,9 @@ fn describe_hop(plan: Plan, hop: Hop) -> Text {
     text += line("  Caution: the shared questions say too little to balance these groups.")
   }
 
-  if evidence.has_unlike_groups() {
+  if are_unlike(gap) {
     text += line(
-      "  Caution: the groups are {evidence.gap} standard deviations apart on the shared questions,"
+      "  Caution: the groups are {gap} standard deviations apart on the shared questions,"
     )
     text += line("  so the stronger group's scores may come out too low beside the weaker group's.")
   }

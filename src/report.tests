@@ -36,9 +36,9 @@ test "a paper's section has its whole route, and describes its own link" {
 }
 
 test "a link says all that the next method would need" {
-  evidence = Evidence { candidates: 1200, shared: 19, correlation: 0.69, overlap: 94, gap: 0.25 }
+  evidence = Evidence { candidates: 1200, shared: 19, correlation: 0.69, overlap: 94 }
   hop = Hop { source: 1, target: 3, questions: [], target_candidates: 1200, evidence }
-  expect describe_hop(four_papers([]), hop).lines() == [
+  expect describe_hop(four_papers([]), hop, 0.25).lines() == [
     "  Linked to D by the linear method.",
     "  Evidence: 1,200 candidates, 19% of marks shared, correlation 0.69, overlap 94%.",
     "  The percentile method would need 20% of marks shared and a correlation of 0.70 and an overlap of 95%.",
@@ -51,12 +51,11 @@ test "a link has a caution exactly when it's weak, however large or alike its gr
     shared: each(0, 9, 10, 100),
     correlation: each(-1, 0, 0.49, 0.5, 1),
     overlap: each(0, 100),
-    gap: each(0, 3),
   }
 
   hop = Hop { source: 1, target: 0, questions: [], target_candidates: 1_000_000, evidence }
   caution = "  Caution: the shared questions say too little to balance these groups."
-  expect describe_hop(four_papers([]), hop).lines().find(caution)
+  expect describe_hop(four_papers([]), hop, each(0, 3)).lines().find(caution)
     == if evidence.shared < 10 or evidence.correlation < 0.5 { 3 } else { none }
 }
 

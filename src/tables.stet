@@ -2,10 +2,10 @@
 import csv
 import ./chains { Chain, carries_drift, is_barred, is_chain }
 import ./linking {
-  Linked, Stage, are_stages, came_from_python, has_enough_candidates, is_measured,
+  Linked, Stage, are_stages, came_from_python, has_enough_candidates, is_measured, is_pythons_gap,
   reports_last_stage, rests_on_kept,
 }
-import ./marks { Equivalent, Marks, show }
+import ./marks { Equivalent, Hundredths, Marks, show }
 import ./plan { Plan }
 import ./scores { Scores }
 import ./screening { Pair, are_screened }
@@ -21,7 +21,13 @@ pub data Row {
 }
 
 // The stages are kept so that claims can say where the rows came from.
-pub data Table { paper: Size, chain: Chain, rows: List<Row>, stages: ProofOnly<List<Stage>> }
+pub data Table {
+  paper: Size,
+  chain: Chain,
+  gap: Hundredths,  // between the groups of the paper's own link
+  rows: List<Row>,
+  stages: ProofOnly<List<Stage>>,
+}
 
 pub data Results { pairs: List<Pair> = [], tables: List<Table> = [], unlinked: List<Size> = [] }
 
@@ -89,6 +95,7 @@ pub spec fn keeps_the_rules(plan: Plan, scores: Scores, pairs: [Pair], table: Ta
     and (every hop in table.chain { rests_on_kept(pairs, hop) })
     and are_stages(plan, table.paper, table.chain, table.stages)
     and came_from_python(scores, table.chain, table.stages)
+    and is_pythons_gap(scores, table.chain, table.gap)
     and shows_its_stages(plan, scores, table)
     and points_out_thin_scores(plan, table.rows)
 }
@@ -148,7 +155,10 @@ spec fn points_out_thin_scores(plan: Plan, rows: [Row]) -> Bool {
 
 fn table_of(plan: Plan, scores: Scores, paper: Size, linked: Linked) -> Table {
   claim if succeeds {
-    result.paper == paper and result.chain == linked.chain and result.stages == linked.stages
+    result.paper == paper
+      and result.chain == linked.chain
+      and result.gap == linked.gap
+      and result.stages == linked.stages
   }
 
   claim if succeeds {
@@ -162,7 +172,7 @@ fn table_of(plan: Plan, scores: Scores, paper: Size, linked: Linked) -> Table {
   }
 
   rows = rows_of(plan, paper, linked, support.along_chain(plan, scores, linked.stages))
-  Table { paper, chain: linked.chain, rows, stages: proof_only(linked.stages) }
+  Table { paper, chain: linked.chain, gap: linked.gap, rows, stages: proof_only(linked.stages) }
 }
 
 fn rows_of(plan: Plan, paper: Size, linked: Linked, counts: [Size]) -> List<Row> {

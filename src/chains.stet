@@ -14,6 +14,9 @@ pub data Hop {
 
 pub type Chain = List<Hop>
 
+// The higher is the better chain.
+type Preference = (Int, Int, Int, Int, Int)
+
 // When chains are compared, a larger group than this counts for no more.
 const ample_group = 100
 
@@ -134,8 +137,13 @@ pub fn find(plan: Plan, pairs: [Pair], hops: [Hop]) -> List<Chain?> {
 
   drifted = screening.drifted(pairs)
   var chains: List<Chain?> = List.filled(plan.papers.size, none)
+  var offers: List<Preference?> = List.filled(hops.size, none)
   chains[plan.reference] = List<Hop>()
+  update_offers(edit offers, drifted, chains, hops, plan.reference)
   loop {
+    invariant offers.size == hops.size
+      and every at, hop in hops { offers[at] == offer(drifted, chains, hop) }
+
     invariant every hop in hops { not is_missed(pairs, chains, hop) }
 
     // As in Dijkstra's algorithm, no chain that's still on offer outranks one that was taken.
@@ -150,15 +158,51 @@ pub fn find(plan: Plan, pairs: [Pair], hops: [Hop]) -> List<Chain?> {
       }
     }
 
-    open = hops.filter(hop => {
-      chains[hop.source] is none
-        and chains[hop.target] is some(rest)
-        and not would_carry(drifted, hop, rest)
-    })
-
-    best = open.max_by(hop => preference(extended(chains, hop))) else return chains
+    best = hops[find_best(offers) else return chains]
     chains[best.source] = extended(chains, best)
+    update_offers(edit offers, drifted, chains, hops, best.source)
   }
+}
+
+// How good a chain the hop's source could get by taking it now, if it may.
+fn offer(drifted: Drifted, chains: [Chain?], hop: Hop) -> Preference? {
+  rest = try chains[hop.target]
+  if chains[hop.source] is not none or would_carry(drifted, hop, rest) { return none }
+  preference(extended(chains, hop))
+}
+
+// Giving a paper its chain only changes the offers of the hops to and from it.
+fn update_offers(
+  edit offers: [Preference?],
+  drifted: Drifted,
+  chains: [Chain?],
+  hops: [Hop],
+  paper: Size,
+) {
+  claim every at, hop in hops {
+    offers[at]
+      == if hop.source == paper or hop.target == paper {
+        offer(drifted, chains, hop)
+      } else {
+        (old offers)[at]
+      }
+  }
+
+  for at, hop in hops {
+    if hop.source == paper or hop.target == paper { offers[at] = offer(drifted, chains, hop) }
+  }
+}
+
+// Returns the position of the best offer, or the first of equals.
+fn find_best(offers: [Preference?]) -> Size? {
+  var best: (Size, Preference)? = none
+  for at, found in offers {
+    offered = found else continue
+    if best is some((_, highest)) and offered <= highest { continue }
+    best = (at, offered)
+  }
+
+  best?.0
 }
 
 fn would_carry(drifted: Drifted, hop: Hop, rest: [Hop]) -> Bool {
@@ -183,7 +227,7 @@ fn extended(chains: [Chain?], hop: Hop) -> Chain {
 }
 
 // A chain is only as good as its simplest method, and each further hop or small group adds error.
-fn preference(chain: [Hop]) -> (Int, Int, Int, Int, Int) {
+fn preference(chain: [Hop]) -> Preference {
   claim result.0 == richness(chain)
 
   simplest = chain.map(hop => Int(hop.method())).min() else panic("the chain has a hop")

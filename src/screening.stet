@@ -1,8 +1,9 @@
 // Decides, for each two papers, which of their shared questions can still be trusted.
 import ./chains { have_common_question }
 import ./drift { Drift }
+import ./marks { Marks }
 import ./plan { Plan }
-import ./scores { Scores }
+import ./scores { Band, Scores }
 
 // Two papers in the plan's order, and what became of each question that they share.
 pub data Pair {
@@ -87,7 +88,7 @@ pub fn screen_all(plan: Plan, scores: Scores) -> List<Pair> {
   claim are_screened(plan, scores, result)
 
   is_large = List.filled_by(plan.papers.size, at => scores.candidates(at) >= plan.min_candidates)
-  var pairs = List<Pair>()
+  var pairs = List<Pair>(), latest = List.filled(plan.papers.size, Banded {})
   for first in 0..plan.papers.size {
     invariant every pair in pairs {
       needs_screening(plan, scores, pair.first, pair.second) and is_screened(plan, pair)
@@ -115,14 +116,26 @@ pub fn screen_all(plan: Plan, scores: Scores) -> List<Pair> {
         continue
       }
 
-      if is_large[first] and is_large[second] { pairs.push(screen(plan, scores, first, second)) }
+      if is_large[first] and is_large[second] {
+        pairs.push(screen(plan, scores, edit latest, first, second))
+      }
     }
   }
 
   pairs
 }
 
-fn screen(plan: Plan, scores: Scores, first: Size, second: Size) -> Pair {
+// A paper's bands, and the questions that they're on. Its next pair usually needs the same ones.
+type Banded { questions: List<Size> = [], bands: Map<Marks, Band> = Map() }
+
+fn Banded.update(edit self, scores: Scores, paper: Size, questions: [Size]) {
+  if @questions != questions {
+    self = Banded { questions, bands: scores.bands(paper, questions) }
+  }
+}
+
+// `latest` has the bands that were last used for each paper.
+fn screen(plan: Plan, scores: Scores, edit latest: [Banded], first: Size, second: Size) -> Pair {
   claim result.first == first and result.second == second and is_screened(plan, result)
 
   common = plan.common_questions(first, second)
@@ -136,7 +149,9 @@ fn screen(plan: Plan, scores: Scores, first: Size, second: Size) -> Pair {
 
     invariant every found in drifts { found.percent > plan.max_drift }
 
-    found = drift.find(plan, kept, scores.bands(first, kept), scores.bands(second, kept))
+    latest[first].update(scores, first, kept)
+    latest[second].update(scores, second, kept)
+    found = drift.find(plan, kept, latest[first].bands, latest[second].bands)
       else return Pair { first, second, leaked, drifts, kept, makes_link: true }
     kept.retain(at => at != found.question)
     drifts.push(found)

@@ -850,6 +850,75 @@ test "a link with too few marks or too low a correlation has a caution" with sce
   })
 }
 
+test "small gaps that add up along a chain have a caution" with scenarios {
+  blocks = [("Q", "AB"), ("R", "BC"), ("S", "BD"), ("T", "BE")]
+  written = plan_in_halves("ABCDE", blocks.map(((name, on)) => question(name, on, marks: 6)), 30)
+  rows = sample_scores.rows(sample_scores.small_gaps)
+  stdout = """
+    A: the reference
+
+    B -> A
+      Linked to A by the mean method.
+      Evidence: 20 candidates, 20% of marks shared, correlation 0.70, overlap 70%.
+      The linear method would need 100 candidates on each paper.
+
+    C -> B -> A
+      Linked to B by the mean method.
+      Evidence: 20 candidates, 20% of marks shared, correlation 0.84, overlap 75%.
+      The linear method would need 100 candidates on each paper.
+      Caution: over its whole chain, this group is 0.36 standard deviations stronger than the reference's.
+
+    D -> B -> A
+      Linked to B by the mean method.
+      Evidence: 20 candidates, 20% of marks shared, correlation 0.81, overlap 85%.
+      The linear method would need 100 candidates on each paper.
+
+    E -> B -> A
+      Linked to B by the mean method.
+      Evidence: 20 candidates, 20% of marks shared, correlation 0.80, overlap 100%.
+      The linear method would need 100 candidates on each paper.
+
+    The plan has no cutoffs to check.
+
+    """
+  with_exam(() => {
+    expect run_screening(written, "Q,R,S,T", rows) == CommandResult { stdout }
+  })
+}
+
+test "a link's cautions come first, then its chain's, then those about cutoffs" with scenarios {
+  shared = [question("Q", "AB", marks: 6), question("R", "BC")]
+  written =
+    with_rulings(plan_in_halves("ABC", shared, 20, "{one_cutoff("Top", 10, 0)},"), "C", "0: 0")
+  rows = sample_scores.rows(sample_scores.weak_chain)
+  stdout = """
+    A: the reference
+
+    B -> A
+      Linked to A by the mean method.
+      Evidence: 20 candidates, 30% of marks shared, correlation 0.84, overlap 100%.
+      The linear method would need 100 candidates on each paper.
+      Caution: even full marks on this paper miss Top (10).
+
+    C -> B -> A
+      Linked to B by the mean method.
+      Evidence: 20 candidates, 5% of marks shared, correlation 0.41, overlap 100%.
+      The linear method would need 100 candidates on each paper and 10% of marks shared and a correlation of 0.50.
+      Caution: the shared questions say too little to balance these groups.
+      Caution: the groups are 0.71 standard deviations apart on the shared questions,
+      so the stronger group's scores may come out too low beside the weaker group's.
+      Caution: over its whole chain, this group is 0.71 standard deviations weaker than the reference's.
+      Caution: even full marks on this paper miss Top (10).
+      Ruling: 0 reports as 0 (calculated: 0).
+
+    No score near a cutoff is supported by fewer than 0 candidates.
+
+    """
+  with_exam(() => {
+    expect run_screening(written, "Q,R", rows) == CommandResult { stdout }
+  })
+}
+
 test "forgetting the name after --out destroys no scores" with scenarios {
   room_1 = "paper,total,Q\n" + sample_scores.rows(sample_scores.room_1).join("")
   room_2 = "paper,total,Q\n" + sample_scores.rows(sample_scores.room_2).join("")

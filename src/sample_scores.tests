@@ -146,3 +146,27 @@ pub const weak_links = """
   C 33:-2- 12:-1- 10:-3- 22:-0- 31:-4- 20:-0- 28:-2- 25:-2- 20:-2- 22:-2- 31:-3- 2:-0-
   D 24:--3 20:--1 9:--0 6:--0 34:--3 28:--3 8:--1 38:--3 25:--2 28:--3 5:--0 19:--1
   """
+
+// B shares one block with A, and one with each of C, D and E.
+pub const small_gaps = """
+  A 22:2--- 1:0--- 2:1--- 3:0--- 22:5--- 13:3--- 19:3--- 18:2--- 19:2--- 18:5--- 14:3--- 13:5---
+  3:2--- 11:3--- 24:3--- 22:5--- 13:2--- 20:3--- 14:4--- 30:6---
+  B 5:1310 15:2252 17:4361 0:0000 20:6463 20:6354 10:2224 17:4332 7:1220 6:2200 17:4334 15:4351
+  30:6666 5:1211 28:6556 20:2555 14:4232 14:2425 17:4342 20:5354
+  C 11:-2-- 18:-3-- 18:-3-- 8:-1-- 15:-3-- 27:-6-- 7:-3-- 6:-1-- 12:-2-- 8:-1-- 16:-2-- 29:-6--
+  26:-4-- 28:-6-- 21:-6-- 15:-1-- 27:-5-- 29:-6-- 18:-3-- 2:-1--
+  D 22:--4- 20:--3- 12:--2- 8:--1- 24:--4- 18:--4- 8:--2- 12:--2- 20:--5- 15:--4- 7:--3- 24:--5-
+  3:--0- 18:--2- 17:--4- 23:--4- 10:--3- 17:--5- 7:--1- 26:--5-
+  E 8:---1 1:---1 15:---2 6:---1 26:---4 9:---0 15:---1 4:---0 17:---2 1:---0 27:---6 21:---5
+  13:---3 22:---6 14:---4 28:---6 17:---4 19:---2 21:---5 11:---1
+  """
+
+// B shares a block with A, and one mark with C, whose group is much weaker.
+pub const weak_chain = """
+  A 2:1- 12:2- 6:3- 9:3- 3:0- 16:4- 7:3- 2:1- 16:4- 15:6- 3:1- 17:5- 20:6- 14:5- 15:4- 1:0- 4:2-
+  12:3- 1:1- 17:6-
+  B 12:40 5:31 13:41 13:50 12:31 8:31 17:51 5:00 8:30 4:21 12:21 19:61 3:00 10:21 14:41 5:10 17:51
+  10:31 10:20 14:31
+  C 6:-0 8:-0 15:-0 8:-0 8:-0 11:-1 15:-1 13:-0 1:-0 8:-0 11:-0 13:-1 0:-0 7:-1 11:-1 2:-0 19:-1
+  3:-0 8:-0 1:-0
+  """

@@ -231,6 +231,37 @@ pub fn Exam.evidence(self, paper: Int, other: Int) -> (Int, Int, Int) {
   (size, 200 * both.size / @sittings[paper].length.max, 100 * matched / size)
 }
 
+// In hundredths of a standard deviation. It's minus if the paper's group did worse than the
+// other's.
+fn Exam.gap(self, paper: Int, other: Int) -> Int {
+  both = @screen(paper, other).0
+  (ours, theirs) = (@sittings[paper].batches, @sittings[other].batches)
+  (a, b) = (@candidates(paper), @candidates(other))
+  (won_a, won_b) = (power_sum(ours, both, 1), power_sum(theirs, both, 1))
+
+  // The difference of the means is lead / (a * b), and the variance is scatter / (a + b)^2.
+  lead = won_a * b - won_b * a
+  scatter = (a + b) * power_sum(ours + theirs, both, 2) - (won_a + won_b).pow(2)
+  var size = 0
+  while square(size * a * b) * scatter < square(100 * lead * (a + b)) { size += 1 }
+  size * lead.sign()
+}
+
+fn square(n: Int) -> i128 { i128(n) * i128(n) }
+
+fn power_sum(batches: [Batch], asked: [Int], power: Size) -> Int {
+  batches.sum(batch => batch.crowd.size * batch.won(asked).pow(power))
+}
+
+// Returns the route's line about its whole chain, if it needs one.
+pub fn Exam.chain_caution(self, route: [Int]) -> Text? {
+  gaps = List.filled_by(route.size - 1, at => @gap(route[at], route[at + 1]))
+  if gaps.size < 2 or gaps.sum().abs() <= 25 { return none }
+  way = if gaps.sum() > 0 { "stronger" } else { "weaker" }
+  "  Caution: over its whole chain, this group is {Hundredths.units(gaps.sum().abs())} "
+    + "standard deviations {way} than the reference's."
+}
+
 pub fn Exam.cautions(self, reported: [Hundredths]) -> Text {
   var lines = ""
   for cutoff in 0..3 {

@@ -1266,6 +1266,8 @@ fn reported_route(exam: Exam, paper: Int, printed: Str) -> List<Int> {
   at = lines.find_where(line => line.starts_with("P{paper}")) else panic("each paper is reported")
   route = lines[at].split_text(" -> ").map(name => Int(name[1] - '0'))
   expect route.last() == exam.reference
+  expect section_of(paper, printed).lines().first_where(line => line.contains("whole chain"))
+    == exam.chain_caution(route)
   if route.get(1) is some(next) {
     (ours, theirs) = (exam.evidence(paper, next), exam.evidence(next, paper))
     expect ours.1 > 0

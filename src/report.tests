@@ -1,7 +1,9 @@
 import ./drift { Drift }
+import ./marks { Marks }
 import ./methods { Evidence }
 import ./plan { Paper }
 import ./samples { four_papers, like_groups, scored }
+import ./scores { Candidate, Scores }
 
 test "thin scores are listed for every cutoff and every paper" {
   cutoffs: List<Cutoff> = [Cutoff { name: "High", score: 8.5 }, Cutoff { name: "Pass", score: 5 }]
@@ -57,6 +59,44 @@ test "a link has a caution exactly when it's weak, however large or alike its gr
   caution = "  Caution: the shared questions say too little to balance these groups."
   expect describe_hop(four_papers([]), hop, each(0, 3)).lines().find(caution)
     == if evidence.shared < 10 or evidence.correlation < 0.5 { 3 } else { none }
+}
+
+type Lead = Int where -20 <= it <= 20
+type Leads = List<Lead> where 1 <= it.size <= 6
+
+// Each paper shares a question with the next, and has 400 candidates. Of each two groups, the later
+// has `200 + lead` with full marks on that question and the earlier has `200 - lead`. The rest have
+// none, so the groups are `lead` hundredths of a standard deviation apart.
+fn in_a_row(leads: [Lead]) -> (Plan, Scores) {
+  var exam = four_papers(List.filled_by(leads.size, at => [at, at + 1]))
+  exam.papers = List.filled_by(leads.size + 1, at => Paper { name: "P{at}", max: 10 })
+  var sat = Scores.new(exam)
+  for paper in 0..=leads.size {
+    for seat in 0..400 {
+      answers: List<Marks> = List.filled_by(leads.size, at => {
+        has_won =
+          (paper == at and seat < 200 - leads[at]) or (paper == at + 1 and seat < 200 + leads[at])
+        if has_won { 2 } else { 0 }
+      })
+
+      sat.add(Candidate { paper, total: 5, answers })
+    }
+  }
+
+  (exam, sat)
+}
+
+test "a chain has a caution exactly when its gaps add up to over a quarter" (leads: Leads) {
+  (exam, sat) = in_a_row(leads)
+  sections = write(exam, tables.build(exam, sat)).split_text("\n\n")
+  for links in 0..=leads.size {
+    sum = leads[..links].sum()
+    way = if sum > 0 { "stronger" } else { "weaker" }
+    caution = "  Caution: over its whole chain, this group is {Hundredths.units(sum.abs())} "
+      + "standard deviations {way} than the reference's."
+    expect sections[links].lines().first_where(line => line.contains("standard deviations"))
+      == if sum.abs() > 25 { caution } else { none }
+  }
 }
 
 test "a paper's name can't forge a line of the report" {

@@ -27,7 +27,7 @@
 16. A ruling on one paper never changes another paper's table.
 17. No chain carries a question all the way between two papers where it's reported as drifted.
 18. Saving never destroys a file that holds anything but earlier tables.
-19. A weak link always has its caution.
+19. A weak link, or a chain between unlike groups, always has its caution.
 
 ## Other rules
 - A paper is converted through one neighbor, and then along that neighbor's own chain. Of those that

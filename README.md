@@ -179,6 +179,14 @@ its own paper's section of the report says:
 
       Caution: the shared questions say too little to balance these groups.
 
+A link's gap is the distance between its groups' average shared scores, and has a caution above 0.25
+standard deviations. For a chain of two or more links, the rounded gaps are also added up. Each is plus
+if the group farther from the reference did better, and otherwise minus. Beyond 0.25 either way, it says:
+
+      Caution: over its whole chain, this group is 0.36 standard deviations stronger than the reference's.
+
+For a minus sum it says "weaker". No caution changes a chain, a table or the exit code.
+
 ## Before you publish
 
 - **The thresholds are rules of thumb,** both for the methods and for thin scores.
@@ -206,7 +214,8 @@ its own paper's section of the report says:
   report as less than the top.
 - **Unlike groups only get a caution,** when they're more than 0.25 standard deviations apart. Shared
   questions show only part of a gap in ability, so the stronger group still loses a little. On a
-  simulated exam, an error of about 1.15 out of 10 shrinks to 0.17, and not to zero.
+  simulated exam, an error of about 1.15 out of 10 shrinks to 0.17, and not to zero. Those losses add
+  up along a chain: over five links, each a little stronger, a score worth 5 reported as 4.25.
 - **The mean and linear methods balance groups only roughly.** They assume that totals rise evenly
   with shared scores. Where they don't, the mix of candidates moves scores even between equally hard
   papers, as from 4 to 3.96.

@@ -227,7 +227,8 @@ def gap(a, b):
     b_shared, b_weights = shared_and_weights(b)
     distance = exact_mean(a_shared, a_weights) - exact_mean(b_shared, b_weights)
     variance = exact_variance(a_shared + b_shared, a_weights + b_weights)
-    return root_rounded_up(distance**2 / variance if variance else 0)
+    size = root_rounded_up(distance**2 / variance if variance else 0)
+    return size if distance >= 0 else -size
 
 
 MATCHERS = {

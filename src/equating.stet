@@ -12,8 +12,8 @@ pub port Equating {
   // It's rounded down, so that 0.696 doesn't pass for 0.70.
   correlation(group: Group) readonly -> Correlation fails glue.LibraryError
 
-  // How far apart the groups' mean shared scores are, in standard deviations of both together.
-  // It's rounded up, so that 0.252 doesn't escape the warning above 0.25.
+  // How far a's mean shared score is above b's, in standard deviations of both together. Its size
+  // is rounded up, so that 0.252 doesn't escape the warning above 0.25.
   gap(a: Group, b: Group) readonly -> Hundredths fails glue.LibraryError
 
   // Carries each raw score of the first link's source along the chain. The result has a list for

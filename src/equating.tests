@@ -333,11 +333,15 @@ test "a correlation is the exact one, rounded down" (drawn: List<Person>) {
   expect signed_square(100 * together) < signed_square(found + 1) * apart
 }
 
-test "a gap is the distance between the means, rounded up" (a: List<Person>, b: List<Person>) {
+test "a gap is the distance between the means, rounded up, and has its sign" (
+  a: List<Person>,
+  b: List<Person>,
+) {
   (first, second) = (completed(a), completed(b))
   distance = average(first, p => F64(p.shared)) - average(second, p => F64(p.shared))
   middle = average(first + second, p => F64(p.shared))
   spread = average(first + second, p => (F64(p.shared) - middle).powi(2)).sqrt()
-  excess = F64(Equating.gap(as_group(first), as_group(second))) - distance.abs() / spread
-  expect -0.000000001 < excess < 0.009999999
+  found = F64(Equating.gap(as_group(first), as_group(second)))
+  excess = found.abs() - distance.abs() / spread
+  expect -0.000000001 < excess < 0.009999999 and found * distance >= 0.0
 }

@@ -11,7 +11,7 @@ test "each figure is that of the weaker side" {
   small = group(30, [(2, 0, 3), (8, 0, 1), (2, 1, 1), (8, 1, 3)])
   expected = Evidence { candidates: 8, shared: 6, correlation: 0.5, overlap: 50 }
   expect between(small, ample(), 2) == expected and between(ample(), small, 2) == expected
-  expect Equating.gap(small, ample()) == 0.51 and Equating.gap(ample(), small) == 0.51
+  expect Equating.gap(small, ample()) == -0.51 and Equating.gap(ample(), small) == 0.51
   expect Method.linear.shortfalls(expected) == [:few_candidates, :few_shared_marks]
 }
 

@@ -12,8 +12,8 @@ import ./screening { Pair, are_screened }
 // What each of a paper's raw scores is worth on one paper of its chain.
 pub data Stage { paper: Size, equivalents: List<Equivalent> }
 
-// `stages` begins with the paper itself and ends with the reference. `gap` is between the groups
-// of the paper's own link, and is zero for the reference.
+// `stages` begins with the paper itself and ends with the reference. `gap` is how much stronger
+// the paper's group is than the next on its chain, and is zero for the reference.
 pub data Linked { chain: Chain, gap: Hundredths, stages: List<Stage>, conversion: Conversion }
 
 pub fn Linked.on_reference(self) -> [Equivalent] { @stages[@stages.size - 1].equivalents }

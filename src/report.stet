@@ -9,7 +9,8 @@ import ./screening { Pair }
 import ./tables { Results, Table }
 
 pub fn write(plan: Plan, results: Results) -> Text {
-  var sections = results.tables.map(table => describe_table(plan, table))
+  gaps = Map.of(results.tables, table => (table.paper, table.gap))
+  var sections = results.tables.map(table => describe_table(plan, table, gaps))
   connected = chains.connected_papers(plan.reference, plan.shared.map(question => question.papers))
   screened =
     chains.connected_papers(plan.reference, results.pairs.map(pair => [pair.first, pair.second]))
@@ -37,8 +38,12 @@ pub fn write(plan: Plan, results: Results) -> Text {
 
 fn line(text: Str) -> Text { printf.replace_control_chars(text) + "\n" }
 
-fn describe_table(plan: Plan, table: Table) -> Text {
-  describe_chain(plan, table) + describe_uncrossed(plan, table) + describe_rulings(table)
+// `gaps` has the gap of each linked paper's own link.
+fn describe_table(plan: Plan, table: Table, gaps: Map<Size, Hundredths>) -> Text {
+  describe_chain(plan, table)
+    + describe_whole_gap(table.chain, gaps)
+    + describe_uncrossed(plan, table)
+    + describe_rulings(table)
 }
 
 // Only the first hop is described, since the rest are under their own papers.
@@ -47,6 +52,14 @@ fn describe_chain(plan: Plan, table: Table) -> Text {
   first = table.chain.first() else return line("{name}: the reference")
   route = table.chain.map(hop => plan.papers[hop.target].name).join(" -> ")
   line("{name} -> {route}") + describe_hop(plan, first, table.gap)
+}
+
+// Each link leaves part of its gap unbalanced, so gaps that are too small for a caution can add up.
+fn describe_whole_gap(chain: [Hop], gaps: Map<Size, Hundredths>) -> Text {
+  whole = chain.sum(hop => gaps.get(hop.source) else panic("a chain's papers have tables"))
+  if chain.size < 2 or not are_unlike(whole) { return "" }
+  difference = "{whole.abs()} standard deviations {if whole > 0 { "stronger" } else { "weaker" }}"
+  line("  Caution: over its whole chain, this group is {difference} than the reference's.")
 }
 
 // A table that lies wholly on one side of a cutoff may have no score near it. It decides that
@@ -100,7 +113,7 @@ fn describe_hop(plan: Plan, hop: Hop, gap: Hundredths) -> Text {
 
   if are_unlike(gap) {
     text += line(
-      "  Caution: the groups are {gap} standard deviations apart on the shared questions,"
+      "  Caution: the groups are {gap.abs()} standard deviations apart on the shared questions,"
     )
     text += line("  so the stronger group's scores may come out too low beside the weaker group's.")
   }

@@ -27,7 +27,7 @@ test "thin scores are listed for every cutoff and every paper" {
 test "a paper's section has its whole route, and describes its own link" {
   exam = four_papers([[0, 1], [1, 2]])
   results = tables.build(exam, like_groups(exam, [(0, 5, 9), (1, 5, 8), (2, 5, 7), (3, 5, 1)]))
-  expect describe_table(exam, results.tables[2]) == """
+  expect write(exam, results).split_text("\n\n")[2] + "\n" == """
     C -> B -> A
       Linked to B by the mean method.
       Evidence: 7 candidates, 20% of marks shared, correlation 0.00, overlap 100%.
@@ -143,7 +143,7 @@ test "the reference's rulings can put a cutoff beyond either end of its table" {
   }
 
   results = tables.build(exam, like_groups(exam, [(0, 5, 1), (1, 5, 1), (2, 5, 1), (3, 5, 1)]))
-  expect describe_table(exam, results.tables[0]) == """
+  expect describe_table(exam, results.tables[0], Map()) == """
     A: the reference
       Caution: even a zero on this paper reaches Floor (0.5).
       Caution: even full marks on this paper miss Top (10).

@@ -24,7 +24,7 @@ pub data Row {
 pub data Table {
   paper: Size,
   chain: Chain,
-  gap: Hundredths,  // between the groups of the paper's own link
+  gap: Hundredths,  // how much stronger its group is than the next on its chain
   rows: List<Row>,
   stages: ProofOnly<List<Stage>>,
 }

@@ -142,8 +142,7 @@ pub fn find(plan: Plan, pairs: [Pair], hops: [Hop]) -> List<Chain?> {
   update_offers(edit offers, drifted, chains, hops, plan.reference)
   loop {
     invariant offers.size == hops.size
-      and every at, hop in hops { offers[at] == offer(drifted, chains, hop) }
-
+    invariant every at, hop in hops { is_offer(pairs, chains, hop, offers[at]) }
     invariant every hop in hops { not is_missed(pairs, chains, hop) }
 
     // As in Dijkstra's algorithm, no chain that's still on offer outranks one that was taken.
@@ -158,16 +157,47 @@ pub fn find(plan: Plan, pairs: [Pair], hops: [Hop]) -> List<Chain?> {
       }
     }
 
-    best = hops[find_best(offers) else return chains]
+    at = find_best(offers) else return chains
+    best = hops[at]
+    prove is_offer(pairs, chains, best, offers[at]) and hops.has(best)
+    spec winner = [best] + (chains[best.target] else [])
+    prove every other, hop in hops {
+      if chains[hop.source] is none
+          and chains[hop.target] is some(rest)
+          and not carries_drift(pairs, hop.source, hop.questions, rest) {
+        not is_better([hop] + rest, winner) and not outranks([hop] + rest, winner)
+      }
+    } by {
+      preference_agrees(offers[other], offers[at], [hop] + (chains[hop.target] else []), winner)
+    }
+
     chains[best.source] = extended(chains, best)
     update_offers(edit offers, drifted, chains, hops, best.source)
   }
 }
 
+spec fn is_offer(pairs: [Pair], chains: [Chain?], hop: Hop, offered: Preference?) -> Bool {
+  hop.source < chains.size
+    and hop.target < chains.size
+    and if chains[hop.source] is none
+        and chains[hop.target] is some(rest)
+        and not carries_drift(pairs, hop.source, hop.questions, rest) {
+          offered is some(rank) and is_preference(rank, [hop] + rest)
+        } else {
+          offered is none
+        }
+}
+
 // How good a chain the hop's source could get by taking it now, if it may.
 fn offer(drifted: Drifted, chains: [Chain?], hop: Hop) -> Preference? {
-  rest = try chains[hop.target]
-  if chains[hop.source] is not none or would_carry(drifted, hop, rest) { return none }
+  claim every pairs: List<Pair> {
+    if lists_drifts(drifted, pairs) { is_offer(pairs, chains, hop, result) }
+  }
+
+  (own, theirs) = (chains[hop.source], chains[hop.target])
+  if own is not none { return none }
+  rest = try theirs
+  if would_carry(drifted, hop, rest) { return none }
   preference(extended(chains, hop))
 }
 
@@ -179,13 +209,15 @@ fn update_offers(
   hops: [Hop],
   paper: Size,
 ) {
-  claim every at, hop in hops {
-    offers[at]
-      == if hop.source == paper or hop.target == paper {
-        offer(drifted, chains, hop)
+  require offers.size == hops.size
+  claim every pairs: List<Pair> {
+    every at, hop in hops {
+      if hop.source != paper and hop.target != paper {
+        offers[at] == (old offers)[at]
       } else {
-        (old offers)[at]
+        not lists_drifts(drifted, pairs) or is_offer(pairs, chains, hop, offers[at])
       }
+    }
   }
 
   for at, hop in hops {
@@ -195,8 +227,24 @@ fn update_offers(
 
 // Returns the position of the best offer, or the first of equals.
 fn find_best(offers: [Preference?]) -> Size? {
+  claim if result is some(at) {
+    at < offers.size and offers[at] is some(highest) and every found in offers {
+      if found is some(offered) { offered <= highest }
+    }
+  } else {
+    every found in offers { found is none }
+  }
+
   var best: (Size, Preference)? = none
   for at, found in offers {
+    invariant if best is some((place, highest)) {
+      place < at and offers[place] == highest and every earlier in offers[..at] {
+        if earlier is some(offered) { offered <= highest }
+      }
+    } else {
+      every earlier in offers[..at] { earlier is none }
+    }
+
     offered = found else continue
     if best is some((_, highest)) and offered <= highest { continue }
     best = (at, offered)
@@ -226,9 +274,32 @@ fn extended(chains: [Chain?], hop: Hop) -> Chain {
   chain
 }
 
+spec fn is_preference(rank: Preference, chain: [Hop]) -> Bool {
+  opaque
+
+  chain.size > 0
+    and rank.0 == richness(chain)
+    and rank.1 == -chain.size
+    and rank.2 <= 100
+    and (every hop in chain { rank.2 <= hop.target_candidates })
+    and (rank.2 == 100 or any hop in chain { rank.2 == hop.target_candidates })
+    and rank.3 == chain[0].evidence.shared
+    and rank.4 == chain[0].evidence.candidates
+}
+
+proof fn preference_agrees(lower: Preference?, higher: Preference?, a: [Hop], b: [Hop]) {
+  claim if lower is some(low)
+      and higher is some(high)
+      and low <= high
+      and is_preference(low, a)
+      and is_preference(high, b) {
+    not is_better(a, b) and not outranks(a, b)
+  }
+}
+
 // A chain is only as good as its simplest method, and each further hop or small group adds error.
 fn preference(chain: [Hop]) -> Preference {
-  claim result.0 == richness(chain)
+  claim is_preference(result, chain)
 
   simplest = chain.map(hop => Int(hop.method())).min() else panic("the chain has a hop")
   smallest = chain.map(hop => hop.target_candidates).min() else panic("the chain has a hop")

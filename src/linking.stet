@@ -203,16 +203,18 @@ fn possible_hops(plan: Plan, scores: Scores, pairs: [Pair]) -> List<Hop> {
     every pair in pairs { covers(result, pair) }
   }
 
-  var hops = List<Hop>(), summaries: Summaries = Map()
+  summaries = summarize_all(scores, pairs)
+  var hops = List<Hop>()
   for at, pair in pairs {
-    invariant are_summaries(scores, summaries)
     invariant every done in pairs[..at] { covers(hops, done) }
     invariant every hop in hops { rests_on_kept(pairs, hop) and is_measured(plan, scores, hop) }
+    invariant every hop in hops { has_enough_candidates(plan, scores, hop) }
 
     if not pair.makes_link { continue }
     (a, b, questions) = (pair.first, pair.second, pair.kept)
-    sat_a = summary_of(edit summaries, scores, a, questions)
-    sat_b = summary_of(edit summaries, scores, b, questions)
+    sat_a = summaries.get((a, questions)) else panic("both of a link's groups are summarized")
+    sat_b = summaries.get((b, questions)) else panic("both of a link's groups are summarized")
+    prove is_summary(scores, a, questions, sat_a) and is_summary(scores, b, questions, sat_b)
     measured = evidence.measure(sat_a, sat_b, plan.marks_of(questions))
     there = Hop {
       source: a,
@@ -225,6 +227,7 @@ fn possible_hops(plan: Plan, scores: Scores, pairs: [Pair]) -> List<Hop> {
     back = Hop { ..there, source: b, target: a, target_candidates: sat_a.size }
     prove is_measured(plan, scores, there)
     prove is_measured(plan, scores, back)
+    prove has_enough_candidates(plan, scores, there) and has_enough_candidates(plan, scores, back)
     hops.push(there)
     hops.push(back)
   }
@@ -236,23 +239,30 @@ fn possible_hops(plan: Plan, scores: Scores, pairs: [Pair]) -> List<Hop> {
 type Summaries = Map<(Size, List<Size>), Summary>
 
 spec fn are_summaries(scores: Scores, known: Summaries) -> Bool {
-  every key, summary in known { summarizes(summary, scores.group(key.0, key.1)) }
+  every key, summary in known { is_summary(scores, key.0, key.1, summary) }
 }
 
-fn summary_of(
-  edit known: Summaries,
-  scores: Scores,
-  paper: Size,
-  questions: List<Size>,
-) -> Summary {
-  claim if succeeds and are_summaries(scores, old known) {
-    are_summaries(scores, known) and summarizes(result, scores.group(paper, questions))
+spec fn is_summary(scores: Scores, paper: Size, questions: [Size], summary: Summary) -> Bool {
+  summarizes(summary, scores.group(paper, questions)) and summary.size == scores.turnout(paper)
+}
+
+fn summarize_all(scores: Scores, pairs: [Pair]) -> Summaries {
+  claim if succeeds { are_summaries(scores, result) }
+
+  var known: Summaries = Map()
+  for pair in pairs {
+    invariant are_summaries(scores, known)
+
+    if not pair.makes_link { continue }
+    for paper in [pair.first, pair.second] {
+      invariant are_summaries(scores, known)
+
+      if known.has((paper, pair.kept)) { continue }
+      known[(paper, pair.kept)] = evidence.summarize(scores.group(paper, pair.kept))
+    }
   }
 
-  if known.get((paper, questions)) is some(summary) { return summary }
-  made = evidence.summarize(scores.group(paper, questions))
-  known[(paper, questions)] = made
-  made
+  known
 }
 
 fn link(plan: Plan, scores: Scores, at: Size, chain: Chain) -> Linked {

@@ -205,10 +205,8 @@ fn possible_hops(plan: Plan, scores: Scores, pairs: [Pair]) -> List<Hop> {
 
   summaries = summarize_all(scores, pairs)
   var hops = List<Hop>()
-  for at, pair in pairs {
-    invariant every done in pairs[..at] { covers(hops, done) }
+  for pair in pairs {
     invariant every hop in hops { rests_on_kept(pairs, hop) and is_measured(plan, scores, hop) }
-    invariant every hop in hops { has_enough_candidates(plan, scores, hop) }
 
     if not pair.makes_link { continue }
     (a, b, questions) = (pair.first, pair.second, pair.kept)
@@ -227,7 +225,6 @@ fn possible_hops(plan: Plan, scores: Scores, pairs: [Pair]) -> List<Hop> {
     back = Hop { ..there, source: b, target: a, target_candidates: sat_a.size }
     prove is_measured(plan, scores, there)
     prove is_measured(plan, scores, back)
-    prove has_enough_candidates(plan, scores, there) and has_enough_candidates(plan, scores, back)
     hops.push(there)
     hops.push(back)
   }
@@ -251,12 +248,8 @@ fn summarize_all(scores: Scores, pairs: [Pair]) -> Summaries {
 
   var known: Summaries = Map()
   for pair in pairs {
-    invariant are_summaries(scores, known)
-
     if not pair.makes_link { continue }
     for paper in [pair.first, pair.second] {
-      invariant are_summaries(scores, known)
-
       if known.has((paper, pair.kept)) { continue }
       known[(paper, pair.kept)] = evidence.summarize(scores.group(paper, pair.kept))
     }

@@ -261,7 +261,7 @@ succeed, and it's only tested that a valid exam's run does.
 **Links**
 
 - A paper with a table is the reference, or has a chain of those links that leads to the reference.
-- No chain keeps a question on every link between two papers where it's listed as drifted.
+- No chain keeps a question on every link between two of its papers where it's listed as drifted.
 - The reference is never left out. Another paper only is if, for each paper with a table that it links
   to, going along that paper's chain is barred.
 - No link rests on fewer than `min_candidates`, on either of its papers.
@@ -269,7 +269,8 @@ succeed, and it's only tested that a valid exam's run does.
   kept. It's only tested that a question which is set aside has no say in which others are kept.
 - Each link's method follows the table in "The methods", and thinner evidence never gets a richer one.
   Its candidates, marks shared, overlap and correlation are each the lower of its two papers'. The
-  correlations and the gap between the groups are Python's.
+  correlations, and the gap for each paper's own link, are Python's. Adding up a chain's gaps is only
+  tested.
 
 **The command**
 
@@ -318,5 +319,10 @@ again once the paper's rulings are in place.
 - **Reading the files and counting their rows, and writing the CSV and the report,** with its
   cautions. Besides examples, the whole command runs on generated exams, and what it saves and prints
   is checked for order, the scale, chains, evidence, support, thin scores and what's set aside.
+- **The cautions about weak links and whole chains.** They're tried on both sides of each limit, on
+  generated rows of up to seven sittings, and on generated exams.
+- **Speed.** The built program has to finish 365 sittings of 100 candidates, which all share 20
+  questions, within 30 seconds. Every two papers that share a question are compared, so the time grows
+  with the square of the papers, and is longer where each pair keeps a different set of questions.
 - **Saving.** Through a kill, a power loss or a failing disk, the tables are the old ones or the new.
   Of generated files at `--out`, just those that are empty or begin as tables do are replaced.

@@ -1,42 +1,36 @@
 # Notes
 
 ## Open questions
-- Should `--out` look further than a file's first three columns? Rule 18 goes by the beginning
-  `paper,raw,reported`, as the ticket says. So a list of the board's rulings with that header, or tables
-  that staff have added notes to, count as earlier tables and are replaced.
+None.
 
 ## Rules that must always hold
-1. A higher raw score never converts to a lower reported score.
-2. Equal scores on one paper always convert alike.
-3. Every reported score lies on the permitted scale.
-4. Papers with no chain of shared questions are never linked.
-5. Nobody gains or loses because the others at their sitting were stronger or weaker, as far as the
-   shared questions can show it. The mean and linear methods may keep this only roughly.
-6. A method is never used on less evidence than it needs.
-7. A thinly supported score near a cutoff is always pointed out.
-8. No link rests on fewer candidates than the plan's minimum, on either of its papers.
-9. A paper gets a table exactly when it's the reference, or it links to a neighbor that has one, and
-   going on along that neighbor's own chain isn't barred. A link needs two groups that are large
-   enough, and enough left after screening.
-10. An exact copy of a score file never adds to the evidence.
-11. A question that's set aside for a pair reaches their link only through the totals.
-12. No question drifts merely because one sitting has more candidates at high shared scores.
-13. Everything set aside is reported.
-14. A saved table never contradicts a ruling on its paper.
-15. Every ruling in a saved table is in the report.
-16. A ruling on one paper never changes another paper's table.
-17. No chain carries a question all the way between two papers where it's reported as drifted.
-18. Saving never destroys a file that holds anything but earlier tables.
-19. A weak link, or a chain between unlike groups, always has its caution.
+1. A higher raw score never converts to a lower reported score, and equal scores on one paper always
+   convert alike.
+2. Every reported score lies on the permitted scale.
+3. A paper gets a table exactly when it's the reference, or it links to a neighbor that has one, and
+   going on along that neighbor's own chain isn't barred.
+   - A link needs shared questions, enough of them left after screening, and the plan's minimum of
+     candidates on both papers. So papers with no chain of shared questions are never linked.
+   - A chain is barred if it carries a question all the way between two papers where that question is
+     reported as drifted.
+4. Nobody gains or loses because the others at their sitting were stronger or weaker, as far as the
+   shared questions can show it. The mean and linear methods may keep this only roughly. Nor does a
+   question drift merely because one sitting has more candidates at high shared scores.
+5. A method is never used on less evidence than it needs, and an exact copy of a score file never adds
+   to the evidence.
+6. A question that's set aside for a pair is reported, and reaches their link only through the totals.
+7. A thinly supported score near a cutoff is always pointed out. So is a weak link, and so is a chain
+   between unlike groups.
+8. A saved table keeps every ruling on its paper, and the report lists each. No ruling changes another
+   paper's table.
+9. Saving never destroys a file that holds anything but earlier tables, as README.md defines those.
 
 ## Other rules
-- A paper is converted through one neighbor, and then along that neighbor's own chain. Of those that
-  aren't barred, it takes the chain whose simplest method is richest, then the shortest, then the one
-  whose smallest group is largest, then the one whose first link has the larger share of marks, and then
-  more candidates. The order of the plan's papers breaks a tie. A neighbor never changes its own chain
-  to make way for another paper.
-- A chain's smallest group is among all its papers but the one being converted, so it may be the
-  reference's. Any group above 100 counts as 100.
+- Of the chains that rule 3 allows, a paper takes the one whose simplest method is richest, then the
+  shortest, then the one whose smallest group is largest, then the one whose first link has the larger
+  share of marks, and then more candidates. The order of the plan's papers breaks a tie. The smallest
+  group leaves out the paper's own, may be the reference's, and counts as 100 if it's larger. A neighbor
+  never changes its own chain to make way for another paper.
 - A link balances both of its groups to the two together, so the larger group counts for more.
 - For percentile ranks, a shared score that only one group has is pooled with the nearest that both
   have. The distributions aren't smoothed. Where nobody scored, a range of scores has one rank, and

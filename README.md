@@ -41,7 +41,9 @@ wrong command line with 2. Invalid input leaves the old tables alone.
 
 `--out` replaces an ordinary file only if it's empty or begins with `paper,raw,reported`, with or without
 a byte-order mark. Otherwise the run exits with 1 and changes nothing, so forgetting the name after
-`--out` can't cost a score file. Devices and pipes are simply written to.
+`--out` can't cost a score file. Only the beginning is looked at, so any file that begins that way counts
+as earlier tables, even a list of rulings or tables with notes added. Devices and pipes are simply
+written to.
 
 ## The plan
 

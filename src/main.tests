@@ -43,6 +43,12 @@ const table_of_b = """
 
 const old_tables = "\u{feff}paper,raw,reported,equivalent,support,thin_near\nA,0,0,0,1,\n"
 
+// Runs the scene on a simulated machine that has the command and these files. It's here because
+// only this file can name `main`.
+pub fn with_files(files: [(Str, [u8])], scene: fn()) {
+  scenarios.run(main, autostart: false, files: files, scene)
+}
+
 // Paper B is one mark harder than paper A.
 fn with_exam(scene: fn()) {
   scenarios.run(
@@ -186,94 +192,6 @@ fn with_two_sittings(scene: fn()) {
     write_file("a", header_ab + sitting("A", 20, "#"))
     write_file("b", header_ab + sitting("B", 10, "#", lowest: 2))
     scene()
-  })
-}
-
-test "a copy of a score file is refused" with scenarios {
-  with_two_sittings(() => {
-    write_file("b (1)", header_ab + sitting("B", 10, "#", lowest: 2))
-    expect_refusal("plan b a 'b (1)' --out out", "b (1) is a copy of b")
-  })
-}
-
-test "a file with another's rows in a different order is counted" with scenarios {
-  with_two_sittings(() => {
-    rows = sitting("B", 10, "#", lowest: 2)
-    write_file("b2", header_ab + rows.lines().reversed().join("\n") + "\n")
-    stdout = """
-      A: the reference
-
-      B -> A
-        Linked to A by the mean method.
-        Evidence: 20 candidates, 20% of marks shared, correlation 1.00, overlap 100%.
-        The linear method would need 100 candidates on each paper.
-
-      No score near a cutoff is supported by fewer than 3 candidates.
-
-      """
-    expect run_command("plan b a b2 --out out") == CommandResult { stdout }
-  })
-}
-
-test "equal files with no candidates aren't copies" with scenarios {
-  empty = header_ab + each("", "\n,,\n")
-  with_two_sittings(() => {
-    write_file("empty1", empty)
-    write_file("empty2", empty)
-    stdout = """
-      A: the reference
-
-      B -> A
-        Linked to A by the mean method.
-        Evidence: 10 candidates, 20% of marks shared, correlation 1.00, overlap 100%.
-        The linear method would need 100 candidates on each paper.
-
-      These scores are near a cutoff, and are supported by fewer than 3 candidates:
-      cutoff    paper  raw  reported  support
-      Pass (5)  B        7       4.5        2
-      Pass (5)  B        8         5        2
-
-      """
-    expect run_command("plan a b empty1 empty2 --out out") == CommandResult { stdout }
-  })
-}
-
-// There are few kinds of room, so that two often have the same file, or nearly.
-type Seats = Int where 0 <= it <= 2
-type Total = Int where 4 <= it <= 5
-type Layout = plain | byte_order_mark | windows_lines | empty_line
-data Room { seats: Seats, total: Total, layout: Layout }
-type Rooms = List<Room> where it.size <= 5
-
-fn Room.score_file(self) -> Text {
-  text = header_ab + "B,{@total},1\n".repeat(@seats)
-  match @layout {
-    :plain => text
-    :byte_order_mark => "\u{feff}{text}"
-    :windows_lines => text.replace("\n", "\r\n")
-    :empty_line => "{text}\n"
-  }
-}
-
-test "every row counts once, unless a file with candidates is a copy" (rooms: Rooms)
-    with scenarios {
-  with_two_sittings(() => {
-    var command = "plan a b --out out", copies = List<Text>()
-    for at, room in rooms {
-      write_file("room{at}", room.score_file())
-      command += " room{at}"
-      if room.seats > 0 and rooms[..at].find(room) is some(first) {
-        copies.push("room{at} is a copy of room{first}")
-      }
-    }
-
-    if copies.first() is some(message) {
-      expect_refusal(command, message)
-    } else {
-      ran = run_command(command)
-      expect ran.exit_code == 0
-      expect ran.stdout.contains("Evidence: {10 + rooms.sum(room => room.seats)} candidates")
-    }
   })
 }
 

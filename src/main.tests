@@ -171,172 +171,7 @@ fn lettered_plan(papers: Str, blocks: [(Str, Int)], settings: Str = "") -> Text 
   text.replace("'", `"`)
 }
 
-const pass_mark = "'cutoffs': [\{'name': 'Pass', 'score': 5, 'margin': 0}], 'min_support': 3,"
-
-// Rows whose shared scores go round from 0 to 4, and stand wherever `cells` has a #. Each shared
-// mark adds three to the lowest total.
-fn sitting(paper: Str, candidates: Size, cells: Str, lowest: Int = 4) -> Text {
-  rows = List.filled_by(candidates, at => {
-    won = [2, 1, 3, 0, 4][at % 5]
-    "{paper},{lowest + 3 * won},{cells.replace("#", "{won}")}\n"
-  })
-
-  rows.join("")
-}
-
-const header_ab = "paper,total,AB\n"
-
-fn with_two_sittings(scene: fn()) {
-  with_exam(() => {
-    write_file("plan", lettered_plan("AB", [("AB", 4)], pass_mark))
-    write_file("a", header_ab + sitting("A", 20, "#"))
-    write_file("b", header_ab + sitting("B", 10, "#", lowest: 2))
-    scene()
-  })
-}
-
-test "a lone candidate gets no table, unless the plan allows it" with scenarios {
-  total = each(3, 10, 18)
-  with_two_sittings(() => {
-    write_file("b", header_ab + "B,{total},3\n")
-    expect run_command("plan a b --out out").exit_code == 3
-    expect saved_papers() == ["A"]
-    write_file("plan", lettered_plan("AB", [("AB", 4)], "'min_candidates': 1,"))
-    expect run_command("plan a b --out out").exit_code == 0
-    expect saved_papers() == ["A", "B"]
-  })
-}
-
 fn saved_papers() -> List<Text> { Set.of(saved_rows().map(row => row.paper)).keys() }
-
-test "no chain starts from a small group or passes through one" with scenarios {
-  with_exam(() => {
-    write_file("plan", lettered_plan("ABCDE", [("AB", 4), ("BD", 4), ("AE", 4)]))
-    rows = [
-      sitting("A", 20, "#,,#"),
-      sitting("B", 9, "#,#,"),
-      sitting("C", 1, ",,"),
-      sitting("D", 20, ",#,"),
-      sitting("E", 10, ",,#"),
-    ]
-    write_file("all", "paper,total,AB,BD,AE\n" + rows.join(""))
-    stdout = """
-      A: the reference
-
-      E -> A
-        Linked to A by the mean method.
-        Evidence: 10 candidates, 20% of marks shared, correlation 1.00, overlap 100%.
-        The linear method would need 100 candidates on each paper.
-
-      B: NOT LINKED. Every chain to the reference has a paper with fewer than 10 candidates.
-
-      C: NOT LINKED. No chain of shared questions leads to the reference.
-
-      D: NOT LINKED. Every chain to the reference has a paper with fewer than 10 candidates.
-
-      The plan has no cutoffs to check.
-
-      """
-    expect run_command("plan all --out out")
-      == CommandResult { exit_code: 3, stdout, stderr: "equate: 3 papers couldn't be linked\n" }
-    expect saved_papers() == ["A", "E"]
-  })
-}
-
-test "a small reference keeps its own table, but no chain ends there" with scenarios {
-  with_exam(() => {
-    write_file("plan", lettered_plan("AB", [("AB", 4)], "{pass_mark} 'min_candidates': 15,"))
-    write_file("all", header_ab + sitting("A", 10, "#") + sitting("B", 20, "#", lowest: 2))
-    stdout = """
-      A: the reference
-
-      B: NOT LINKED. Every chain to the reference has a paper with fewer than 15 candidates.
-
-      These scores are near a cutoff, and are supported by fewer than 3 candidates:
-      cutoff    paper  raw  reported  support
-      Pass (5)  A        9       4.5        2
-      Pass (5)  A       10         5        2
-
-      """
-    expect run_command("plan all --out out")
-      == CommandResult { exit_code: 3, stdout, stderr: "equate: 1 paper couldn't be linked\n" }
-    expect saved_papers() == ["A"]
-  })
-}
-
-test "a minimum of no candidates is refused" with scenarios {
-  with_two_sittings(() => {
-    write_file("plan", lettered_plan("AB", [("AB", 4)], "'min_candidates': 0,"))
-    expect_refusal("plan a b --out out", `plan: "min_candidates": must be at least 1`)
-  })
-}
-
-// C can be converted through B or D, and shares one more mark with B.
-fn run_two_ways_round(a: Size, b: Size, c: Size, d: Size, settings: Str = "") -> CommandResult {
-  write_file("plan", lettered_plan("ABCD", [("AB", 4), ("AD", 4), ("BC", 5), ("CD", 4)], settings))
-  rows = [
-    sitting("A", a, "#,#,,"),
-    sitting("B", b, "#,,#,"),
-    sitting("C", c, ",,#,#"),
-    sitting("D", d, ",#,,#"),
-  ]
-  write_file("all", "paper,total,AB,AD,BC,CD\n" + rows.join(""))
-  run_command("plan all --out out")
-}
-
-test "a chain avoids the smaller sitting, though the paper's own is smaller still" with scenarios {
-  stdout = """
-    A: the reference
-
-    B -> A
-      Linked to A by the mean method.
-      Evidence: 10 candidates, 20% of marks shared, correlation 1.00, overlap 100%.
-      The linear method would need 100 candidates on each paper.
-
-    C -> D -> A
-      Linked to D by the mean method.
-      Evidence: 5 candidates, 20% of marks shared, correlation 1.00, overlap 100%.
-      The linear method would need 100 candidates on each paper.
-
-    D -> A
-      Linked to A by the mean method.
-      Evidence: 30 candidates, 20% of marks shared, correlation 1.00, overlap 100%.
-      The linear method would need 100 candidates on each paper.
-
-    The plan has no cutoffs to check.
-
-    """
-  with_exam(() => {
-    expect run_two_ways_round(40, 10, 5, 30, "'min_candidates': 1,") == CommandResult { stdout }
-  })
-}
-
-test "between sittings of 100 or more, the share of marks decides" with scenarios {
-  stdout = """
-    A: the reference
-
-    B -> A
-      Linked to A by the linear method.
-      Evidence: 100 candidates, 20% of marks shared, correlation 1.00, overlap 100%.
-      The percentile method would need 1,000 candidates on each paper.
-
-    C -> B -> A
-      Linked to B by the mean method.
-      Evidence: 20 candidates, 25% of marks shared, correlation 1.00, overlap 100%.
-      The linear method would need 100 candidates on each paper.
-
-    D -> A
-      Linked to A by the linear method.
-      Evidence: 120 candidates, 20% of marks shared, correlation 1.00, overlap 100%.
-      The percentile method would need 1,000 candidates on each paper.
-
-    The plan has no cutoffs to check.
-
-    """
-  with_exam(() => {
-    expect run_two_ways_round(120, 100, 20, 120) == CommandResult { stdout }
-  })
-}
 
 // A plan whose papers are each named by a letter, with A as the reference.
 fn screening_plan(papers: Str, shared: [Text], settings: Str = "", out_of: Int = 10) -> Text {

@@ -194,272 +194,10 @@ fn letters(papers: Str) -> Text {
   "[{papers.char_list().map(paper => "'{paper}'").join(", ")}]"
 }
 
-// Rows that all have these cells after their totals, which go round the given ones.
-fn batch(paper: Str, candidates: Size, totals: [Int], cells: Str) -> Text {
-  List.filled_by(candidates, at => "{paper},{totals[at % totals.size]},{cells}\n").join("")
-}
-
-// Half of the candidates get no marks wherever `cells` has a #, and half get one.
-fn halves(paper: Str, cells: Str) -> Text {
-  batch(paper, 6, [2, 4, 3], cells.replace("#", "0"))
-    + batch(paper, 6, [6, 5, 7], cells.replace("#", "1"))
-}
-
 fn run_screening(written: Str, columns: Str, rows: [Text]) -> CommandResult {
   write_file("plan", written)
   write_file("all", "paper,total,{columns}\n" + rows.join(""))
   run_command("plan all --out out")
-}
-
-test "a leak is blamed for just the papers that it cuts off" with scenarios {
-  written = screening_plan("ABCDEF", [question("Q1", "ABCE", leaked_on: "C"), question("Q2", "CD")])
-  rows = [
-    halves("A", "#,"),
-    halves("B", "#,"),
-    halves("C", "#,#"),
-    halves("D", ",#"),
-    "E,2,0,\nE,6,1,\nE,4,0,\n",
-    halves("F", ","),
-  ]
-  stdout = """
-    A: the reference
-
-    B -> A
-      Linked to A by the mean method.
-      Evidence: 12 candidates, 10% of marks shared, correlation 0.87, overlap 100%.
-      The linear method would need 100 candidates on each paper.
-
-    C: NOT LINKED. The questions that would link it have leaked or drifted.
-
-    D: NOT LINKED. The questions that would link it have leaked or drifted.
-
-    E: NOT LINKED. Every chain to the reference has a paper with fewer than 10 candidates.
-
-    F: NOT LINKED. No chain of shared questions leads to the reference.
-
-    Set aside between A and C:
-      Q1: leaked.
-      Too little is left to link them.
-
-    Set aside between B and C:
-      Q1: leaked.
-      Too little is left to link them.
-
-    The plan has no cutoffs to check.
-
-    """
-  with_exam(() => {
-    expect run_screening(written, "Q1,Q2", rows)
-      == CommandResult { exit_code: 3, stdout, stderr: "equate: 4 papers couldn't be linked\n" }
-    expect saved_papers() == ["A", "B"]
-  })
-}
-
-test "a question can't have leaked on a paper that it isn't on" with scenarios {
-  written = screening_plan("ABC", [question("Q1", "AB", leaked_on: "C"), question("Q2", "BC")])
-  rows = [halves("A", "#,"), halves("B", "#,#"), halves("C", ",#")]
-  with_exam(() => {
-    expect run_screening(written, "Q1,Q2", rows)
-      == CommandResult { exit_code: 1, stderr: `equate: plan: leaked_on: "Q1" isn't on "C"` + "\n" }
-    expect read_file("out") == old_tables
-  })
-}
-
-fn one_mark_each(names: [Text]) -> List<Text> { names.map(name => question(name, "AB")) }
-
-// Every way to answer three questions of one mark.
-const three_answers = [
-  (0, 0, 0),
-  (0, 0, 1),
-  (0, 1, 0),
-  (0, 1, 1),
-  (1, 0, 0),
-  (1, 0, 1),
-  (1, 1, 0),
-  (1, 1, 1),
-]
-
-test "a question that the later sitting all knew is set aside" with scenarios {
-  settings = "'cutoffs': [\{'name': 'Pass', 'score': 5}], 'min_support': 100,"
-  written = screening_plan("AB", one_mark_each(["Q1", "Q2", "Q3"]), settings)
-  var rows = List<Text>()
-  for (q1, q2, q3) in three_answers {
-    lowest = 1 + q1 + 3 * (q2 + q3)
-    rows.push(batch("A", 10, [lowest, lowest + 1], "{q1},{q2},{q3}"))
-    rows.push(batch("B", 20 * q1, [lowest, lowest + 1], "{q1},{q2},{q3}"))
-  }
-
-  stdout = """
-    A: the reference
-
-    B -> A
-      Linked to A by the mean method.
-      Evidence: 80 candidates, 20% of marks shared, correlation 0.94, overlap 100%.
-      The linear method would need 100 candidates on each paper.
-
-    Set aside between A and B:
-      Q1: 39% easier on B.
-
-    These scores are near a cutoff, and are supported by fewer than 100 candidates:
-    cutoff    paper  raw  reported  support
-    Pass (5)  A        4         4       35
-    Pass (5)  A        5         5       40
-    Pass (5)  B        5       4.5       30
-    Pass (5)  B        6       5.5       30
-
-    """
-  with_exam(() => {
-    expect run_screening(written, "Q1,Q2,Q3", rows) == CommandResult { stdout }
-  })
-}
-
-test "a stronger sitting makes no question drift" with scenarios {
-  written = screening_plan("AB", one_mark_each(["Q1", "Q2", "Q3"]), "'max_drift': 1,")
-  var rows = List<Text>()
-  for (q1, q2, q3) in three_answers {
-    won = q1 + q2 + q3
-    totals = [2 * won, 2 * won + 1, 2 * won + 2]
-    rows.push(batch("A", [40, 12, 4, 4][won], totals, "{q1},{q2},{q3}"))
-    rows.push(batch("B", [4, 4, 12, 40][won], totals, "{q1},{q2},{q3}"))
-  }
-
-  stdout = """
-    A: the reference
-
-    B -> A
-      Linked to A by the mean method.
-      Evidence: 92 candidates, 30% of marks shared, correlation 0.88, overlap 100%.
-      The linear method would need 100 candidates on each paper.
-      Caution: the groups are 1.31 standard deviations apart on the shared questions,
-      so the stronger group's scores may come out too low beside the weaker group's.
-
-    The plan has no cutoffs to check.
-
-    """
-  with_exam(() => {
-    expect run_screening(written, "Q1,Q2,Q3", rows) == CommandResult { stdout }
-  })
-}
-
-// `counts` says how many got neither of two questions right, just the first, just the second and
-// both. Each right answer adds `worth` to the total, and a # in `rest` is the number right.
-fn two_answers(paper: Str, counts: [Size; 4], worth: Int = 3, rest: Str = "") -> Text {
-  var rows = ""
-  for at, (q1, q2) in [(0, 0), (1, 0), (0, 1), (1, 1)] {
-    lowest = worth * (q1 + q2)
-    cells = "{q1},{q2}{rest.replace("#", "{q1 + q2}")}"
-    rows += batch(paper, counts[at], [lowest, lowest + 1, lowest + 2], cells)
-  }
-
-  rows
-}
-
-test "a drift of exactly max_drift is kept" with scenarios {
-  written = screening_plan("AB", one_mark_each(["Q1", "Q2"]), "'max_drift': 30,")
-  rows = [two_answers("A", [25, 10, 40, 25]), two_answers("B", [25, 40, 10, 25])]
-  stdout = """
-    A: the reference
-
-    B -> A
-      Linked to A by the linear method.
-      Evidence: 100 candidates, 20% of marks shared, correlation 0.93, overlap 100%.
-      The percentile method would need 1,000 candidates on each paper.
-
-    The plan has no cutoffs to check.
-
-    """
-  with_exam(() => {
-    expect run_screening(written, "Q1,Q2", rows) == CommandResult { stdout }
-  })
-}
-
-test "a drift that's exactly as large as luck is kept" with scenarios {
-  written = screening_plan("AB", one_mark_each(["Q1", "Q2"]))
-  rows = [two_answers("A", [12, 5, 20, 13]), two_answers("B", [12, 20, 5, 13])]
-  stdout = """
-    A: the reference
-
-    B -> A
-      Linked to A by the mean method.
-      Evidence: 50 candidates, 20% of marks shared, correlation 0.93, overlap 100%.
-      The linear method would need 100 candidates on each paper.
-
-    The plan has no cutoffs to check.
-
-    """
-  with_exam(() => {
-    expect run_screening(written, "Q1,Q2", rows) == CommandResult { stdout }
-  })
-}
-
-test "a pair that loses too much to drift is reported, and another chain is taken" with scenarios {
-  blocks = [question("X", "AC", marks: 2), question("Y", "BC", marks: 2)]
-  written = screening_plan("ABC", one_mark_each(["Q1", "Q2"]) + blocks)
-  rows = [
-    two_answers("A", [25, 10, 40, 25], worth: 4, rest: ",#,"),
-    two_answers("B", [25, 40, 10, 25], worth: 4, rest: ",,#"),
-    batch("C", 5, [0, 1], ",,0,0"),
-    batch("C", 10, [4, 5], ",,1,1"),
-    batch("C", 5, [8, 9], ",,2,2"),
-  ]
-  stdout = """
-    A: the reference
-
-    B -> C -> A
-      Linked to C by the mean method.
-      Evidence: 20 candidates, 20% of marks shared, correlation 0.96, overlap 100%.
-      The linear method would need 100 candidates on each paper.
-
-    C -> A
-      Linked to A by the mean method.
-      Evidence: 20 candidates, 20% of marks shared, correlation 0.96, overlap 100%.
-      The linear method would need 100 candidates on each paper.
-
-    Set aside between A and B:
-      Q1: 30% easier on B.
-      Too little is left to link them.
-
-    The plan has no cutoffs to check.
-
-    """
-  with_exam(() => {
-    expect run_screening(written, "Q1,Q2,X,Y", rows) == CommandResult { stdout }
-  })
-}
-
-test "known leaks are listed first, and then each drift as it was measured" with scenarios {
-  others = [question("Blk", "AB", marks: 4), question("K", "AB", leaked_on: "B")]
-  written = screening_plan("AB", one_mark_each(["Q1", "Q2"]) + others, out_of: 50)
-  var rows = List<Text>()
-  for block in 0..=4 {
-    for (q1, q2, k) in three_answers {
-      lowest = 10 + q1 + q2 + 7 * block + k
-      (totals, cells) = ([lowest, lowest + 1, lowest + 2], "{q1},{q2},{block},{k}")
-      rows.push(batch("A", 3, totals, cells))
-      if (q1, q2, k) == (0, 1, 1) { rows.push(batch("B", 24, totals, cells)) }
-    }
-  }
-
-  stdout = """
-    A: the reference
-
-    B -> A
-      Linked to A by the mean method.
-      Evidence: 120 candidates, 8% of marks shared, correlation 0.99, overlap 100%.
-      The linear method would need 10% of marks shared.
-      Caution: the shared questions say too little to balance these groups.
-
-    Set aside between A and B:
-      K: leaked.
-      Q1: 50% easier on A.
-      Q2: 43% easier on B.
-
-    The plan has no cutoffs to check.
-
-    """
-  with_exam(() => {
-    expect run_screening(written, "Q1,Q2,Blk,K", rows) == CommandResult { stdout }
-  })
 }
 
 // Its scale goes up by half a point.

@@ -8,7 +8,7 @@ import server/scenarios {
 import ./equating { Equating }
 import ./exam_model { Exam }
 import ./marks { Hundredths, Millionths, show }
-import ./sample_scores
+import ./end_to_end/sample_scores
 
 const plan_json = """
   \{
@@ -173,18 +173,6 @@ fn lettered_plan(papers: Str, blocks: [(Str, Int)], settings: Str = "") -> Text 
 
 fn saved_papers() -> List<Text> { Set.of(saved_rows().map(row => row.paper)).keys() }
 
-// A plan whose papers are each named by a letter, with A as the reference.
-fn screening_plan(papers: Str, shared: [Text], settings: Str = "", out_of: Int = 10) -> Text {
-  listed = papers.char_list().map(name => "\{'name': '{name}', 'max': {out_of}}")
-  text = """
-    \{
-      'reference': 'A', 'scale': \{'min': 0, 'max': 10, 'step': 0.25}, {settings}
-      'papers': [{listed.join(", ")}], 'shared': [{shared.join(", ")}]
-    }
-    """
-  text.replace("'", `"`)
-}
-
 fn question(name: Str, papers: Str, marks: Int = 1, leaked_on: Str = "") -> Text {
   leaks = if leaked_on.is_empty() { "" } else { ", 'leaked_on': {letters(leaked_on)}" }
   "\{'name': '{name}', 'max': {marks}, 'papers': {letters(papers)}{leaks}}"
@@ -198,216 +186,6 @@ fn run_screening(written: Str, columns: Str, rows: [Text]) -> CommandResult {
   write_file("plan", written)
   write_file("all", "paper,total,{columns}\n" + rows.join(""))
   run_command("plan all --out out")
-}
-
-// Its scale goes up by half a point.
-fn plan_in_halves(papers: Str, shared: [Text], out_of: Int, settings: Str = "") -> Text {
-  screening_plan(papers, shared, settings, out_of).replace("0.25", "0.5")
-}
-
-// The first five questions are on papers A, B and C.
-fn leaky_plan(papers: Str, others: [Text] = []) -> Text {
-  five = List.filled_by(5, at => question("Q{at + 1}", "ABC"))
-  plan_in_halves(papers, five + others, 20)
-}
-
-test "a leak that's been found doesn't link its paper through a tiny sitting" with scenarios {
-  rows = sample_scores.rows(sample_scores.tiny_bridge)
-  stdout = """
-    A: the reference
-
-    C -> A
-      Linked to A by the mean method.
-      Evidence: 10 candidates, 25% of marks shared, correlation 0.76, overlap 91%.
-      The linear method would need 100 candidates on each paper.
-
-    B: NOT LINKED. The questions that would link it have leaked or drifted.
-
-    Set aside between A and B:
-      Q2: 30% easier on B.
-      Q1: 33% easier on B.
-      Too little is left to link them.
-
-    The plan has no cutoffs to check.
-
-    """
-  with_exam(() => {
-    expect run_screening(leaky_plan("ABC"), "Q1,Q2,Q3,Q4,Q5", rows)
-      == CommandResult { exit_code: 3, stdout, stderr: "equate: 1 paper couldn't be linked\n" }
-    expect saved_papers() == ["A", "C"]
-  })
-}
-
-test "a paper whose best chain is barred takes the next best" with scenarios {
-  written = leaky_plan("ABCD", [question("R", "BD", marks: 4), question("S", "AD", marks: 4)])
-  rows = sample_scores.rows(sample_scores.second_bridge)
-  stdout = """
-    A: the reference
-
-    B -> D -> A
-      Linked to D by the mean method.
-      Evidence: 10 candidates, 20% of marks shared, correlation 0.82, overlap 100%.
-      The linear method would need 100 candidates on each paper.
-
-    C -> A
-      Linked to A by the mean method.
-      Evidence: 12 candidates, 25% of marks shared, correlation 0.85, overlap 80%.
-      The linear method would need 100 candidates on each paper.
-
-    D -> A
-      Linked to A by the mean method.
-      Evidence: 10 candidates, 20% of marks shared, correlation 0.82, overlap 76%.
-      The linear method would need 100 candidates on each paper.
-
-    Set aside between A and B:
-      Q2: 41% easier on B.
-      Q1: 42% easier on B.
-      Too little is left to link them.
-
-    The plan has no cutoffs to check.
-
-    """
-  with_exam(() => {
-    expect run_screening(written, "Q1,Q2,Q3,Q4,Q5,R,S", rows) == CommandResult { stdout }
-  })
-}
-
-test "a drifted question doesn't bar a chain if a link sets it aside" with scenarios {
-  written = leaky_plan("ABC", ["R1", "R2", "R3"].map(name => question(name, "BC")))
-  rows = sample_scores.rows(sample_scores.large_bridge)
-  stdout = """
-    A: the reference
-
-    B -> C -> A
-      Linked to C by the linear method.
-      Evidence: 120 candidates, 30% of marks shared, correlation 0.88, overlap 100%.
-      The percentile method would need 1,000 candidates on each paper.
-
-    C -> A
-      Linked to A by the linear method.
-      Evidence: 120 candidates, 25% of marks shared, correlation 0.82, overlap 100%.
-      The percentile method would need 1,000 candidates on each paper.
-
-    Set aside between A and B:
-      Q1: 31% easier on B.
-      Q2: 32% easier on B.
-      Too little is left to link them.
-
-    Set aside between B and C:
-      Q1: 44% easier on B.
-      Q2: 44% easier on B.
-
-    The plan has no cutoffs to check.
-
-    """
-  with_exam(() => {
-    expect run_screening(written, "Q1,Q2,Q3,Q4,Q5,R1,R2,R3", rows) == CommandResult { stdout }
-  })
-}
-
-test "a link with too few marks or too low a correlation has a caution" with scenarios {
-  blocks = [
-    question("Q", "AB", marks: 4),
-    question("R", "AC", marks: 4),
-    question("S", "AD", marks: 3),
-  ]
-  rows = sample_scores.rows(sample_scores.weak_links)
-  stdout = """
-    A: the reference
-
-    B -> A
-      Linked to A by the mean method.
-      Evidence: 12 candidates, 10% of marks shared, correlation 0.00, overlap 100%.
-      The linear method would need 100 candidates on each paper and a correlation of 0.50.
-      Caution: the shared questions say too little to balance these groups.
-
-    C -> A
-      Linked to A by the mean method.
-      Evidence: 12 candidates, 10% of marks shared, correlation 0.50, overlap 100%.
-      The linear method would need 100 candidates on each paper.
-
-    D -> A
-      Linked to A by the mean method.
-      Evidence: 12 candidates, 7% of marks shared, correlation 0.79, overlap 100%.
-      The linear method would need 100 candidates on each paper and 10% of marks shared.
-      Caution: the shared questions say too little to balance these groups.
-
-    The plan has no cutoffs to check.
-
-    """
-  with_exam(() => {
-    expect run_screening(plan_in_halves("ABCD", blocks, 40), "Q,R,S", rows)
-      == CommandResult { stdout }
-  })
-}
-
-test "small gaps that add up along a chain have a caution" with scenarios {
-  blocks = [("Q", "AB"), ("R", "BC"), ("S", "BD"), ("T", "BE")]
-  written = plan_in_halves("ABCDE", blocks.map(((name, on)) => question(name, on, marks: 6)), 30)
-  rows = sample_scores.rows(sample_scores.small_gaps)
-  stdout = """
-    A: the reference
-
-    B -> A
-      Linked to A by the mean method.
-      Evidence: 20 candidates, 20% of marks shared, correlation 0.70, overlap 70%.
-      The linear method would need 100 candidates on each paper.
-
-    C -> B -> A
-      Linked to B by the mean method.
-      Evidence: 20 candidates, 20% of marks shared, correlation 0.84, overlap 75%.
-      The linear method would need 100 candidates on each paper.
-      Caution: over its whole chain, this group is 0.36 standard deviations stronger than the reference's.
-
-    D -> B -> A
-      Linked to B by the mean method.
-      Evidence: 20 candidates, 20% of marks shared, correlation 0.81, overlap 85%.
-      The linear method would need 100 candidates on each paper.
-
-    E -> B -> A
-      Linked to B by the mean method.
-      Evidence: 20 candidates, 20% of marks shared, correlation 0.80, overlap 100%.
-      The linear method would need 100 candidates on each paper.
-
-    The plan has no cutoffs to check.
-
-    """
-  with_exam(() => {
-    expect run_screening(written, "Q,R,S,T", rows) == CommandResult { stdout }
-  })
-}
-
-test "a link's cautions come first, then its chain's, then those about cutoffs" with scenarios {
-  shared = [question("Q", "AB", marks: 6), question("R", "BC")]
-  written =
-    with_rulings(plan_in_halves("ABC", shared, 20, "{one_cutoff("Top", 10, 0)},"), "C", "0: 0")
-  rows = sample_scores.rows(sample_scores.weak_chain)
-  stdout = """
-    A: the reference
-
-    B -> A
-      Linked to A by the mean method.
-      Evidence: 20 candidates, 30% of marks shared, correlation 0.84, overlap 100%.
-      The linear method would need 100 candidates on each paper.
-      Caution: even full marks on this paper miss Top (10).
-
-    C -> B -> A
-      Linked to B by the mean method.
-      Evidence: 20 candidates, 5% of marks shared, correlation 0.41, overlap 100%.
-      The linear method would need 100 candidates on each paper and 10% of marks shared and a correlation of 0.50.
-      Caution: the shared questions say too little to balance these groups.
-      Caution: the groups are 0.71 standard deviations apart on the shared questions,
-      so the stronger group's scores may come out too low beside the weaker group's.
-      Caution: over its whole chain, this group is 0.71 standard deviations weaker than the reference's.
-      Caution: even full marks on this paper miss Top (10).
-      Ruling: 0 reports as 0 (calculated: 0).
-
-    No score near a cutoff is supported by fewer than 0 candidates.
-
-    """
-  with_exam(() => {
-    expect run_screening(written, "Q,R", rows) == CommandResult { stdout }
-  })
 }
 
 test "forgetting the name after --out destroys no scores" with scenarios {

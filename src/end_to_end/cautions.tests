@@ -1,0 +1,119 @@
+// Which cautions a paper's section of the report has, and in what order.
+import server/scenarios { CommandResult }
+import ./exam_files { Cutoff, PlanFile, papers, question }
+import ./machine { run_exam, with_old_tables }
+import ./sample_scores
+
+test "a link with too few marks or too low a correlation has a caution" with scenarios {
+  plan = PlanFile {
+    papers: papers("ABCD", out_of: 40),
+    shared: [
+      question("Q", "AB", marks: 4),
+      question("R", "AC", marks: 4),
+      question("S", "AD", marks: 3),
+    ],
+  }
+
+  stdout = """
+    A: the reference
+
+    B -> A
+      Linked to A by the mean method.
+      Evidence: 12 candidates, 10% of marks shared, correlation 0.00, overlap 100%.
+      The linear method would need 100 candidates on each paper and a correlation of 0.50.
+      Caution: the shared questions say too little to balance these groups.
+
+    C -> A
+      Linked to A by the mean method.
+      Evidence: 12 candidates, 10% of marks shared, correlation 0.50, overlap 100%.
+      The linear method would need 100 candidates on each paper.
+
+    D -> A
+      Linked to A by the mean method.
+      Evidence: 12 candidates, 7% of marks shared, correlation 0.79, overlap 100%.
+      The linear method would need 100 candidates on each paper and 10% of marks shared.
+      Caution: the shared questions say too little to balance these groups.
+
+    The plan has no cutoffs to check.
+
+    """
+  with_old_tables(() => {
+    expect run_exam(plan, sample_scores.weak_links) == CommandResult { stdout }
+  })
+}
+
+test "small gaps that add up along a chain have a caution" with scenarios {
+  blocks = [("Q", "AB"), ("R", "BC"), ("S", "BD"), ("T", "BE")]
+  plan = PlanFile {
+    papers: papers("ABCDE", out_of: 30),
+    shared: blocks.map(((name, on)) => question(name, on, marks: 6)),
+  }
+
+  stdout = """
+    A: the reference
+
+    B -> A
+      Linked to A by the mean method.
+      Evidence: 20 candidates, 20% of marks shared, correlation 0.70, overlap 70%.
+      The linear method would need 100 candidates on each paper.
+
+    C -> B -> A
+      Linked to B by the mean method.
+      Evidence: 20 candidates, 20% of marks shared, correlation 0.84, overlap 75%.
+      The linear method would need 100 candidates on each paper.
+      Caution: over its whole chain, this group is 0.36 standard deviations stronger than the reference's.
+
+    D -> B -> A
+      Linked to B by the mean method.
+      Evidence: 20 candidates, 20% of marks shared, correlation 0.81, overlap 85%.
+      The linear method would need 100 candidates on each paper.
+
+    E -> B -> A
+      Linked to B by the mean method.
+      Evidence: 20 candidates, 20% of marks shared, correlation 0.80, overlap 100%.
+      The linear method would need 100 candidates on each paper.
+
+    The plan has no cutoffs to check.
+
+    """
+  with_old_tables(() => {
+    expect run_exam(plan, sample_scores.small_gaps) == CommandResult { stdout }
+  })
+}
+
+test "a link's cautions come first, then its chain's, then those about cutoffs" with scenarios {
+  plan = PlanFile {
+    papers: papers("ABC", out_of: 20),
+    shared: [question("Q", "AB", marks: 6), question("R", "BC")],
+    cutoffs: [Cutoff { name: "Top", score: 10 }],
+    min_support: 0,
+  }
+
+  stdout = """
+    A: the reference
+
+    B -> A
+      Linked to A by the mean method.
+      Evidence: 20 candidates, 30% of marks shared, correlation 0.84, overlap 100%.
+      The linear method would need 100 candidates on each paper.
+      Caution: even full marks on this paper miss Top (10).
+
+    C -> B -> A
+      Linked to B by the mean method.
+      Evidence: 20 candidates, 5% of marks shared, correlation 0.41, overlap 100%.
+      The linear method would need 100 candidates on each paper and 10% of marks shared and a correlation of 0.50.
+      Caution: the shared questions say too little to balance these groups.
+      Caution: the groups are 0.71 standard deviations apart on the shared questions,
+      so the stronger group's scores may come out too low beside the weaker group's.
+      Caution: over its whole chain, this group is 0.71 standard deviations weaker than the reference's.
+      Caution: even full marks on this paper miss Top (10).
+      Ruling: 0 reports as 0 (calculated: 0).
+
+    No score near a cutoff is supported by fewer than 0 candidates.
+
+    """
+  with_old_tables(() => {
+    expect run_exam(plan.with_rulings("C", [(0, 0)]), sample_scores.weak_chain)
+      == CommandResult { stdout }
+  })
+}

@@ -5,43 +5,13 @@ import server/scenarios {
   CommandResult, check_all_or_nothing, check_concurrent, read_file, read_file_bytes, run_command,
   write_file,
 }
+import ./end_to_end/exam_files { PlanFile, papers, question }
+import ./end_to_end/machine { expect_refusal, old_tables, run_exam, with_old_tables }
+import ./end_to_end/tiny_exam { table_of_a, table_of_b, with_tiny_exam }
 import ./equating { Equating }
 import ./exam_model { Exam }
 import ./marks { Hundredths, Millionths, show }
 import ./end_to_end/sample_scores
-
-const plan_json = """
-  \{
-    "reference": "A",
-    "scale": \{"min": 0, "max": 10, "step": 0.5},
-    "cutoffs": [\{"name": "Đạt", "score": 5}],
-    "min_support": 2,
-    "min_candidates": 1,
-    "papers": [\{"name": "A", "max": 4}, \{"name": "B", "max": 4}],
-    "shared": [\{"name": "Q", "max": 1, "papers": ["A", "B"]}]
-  }
-  """
-
-const table_of_a = """
-  \u{feff}paper,raw,reported,equivalent,support,thin_near
-  A,0,0,0,0,
-  A,1,2.5,1,1,Đạt
-  A,2,5,2,2,
-  A,3,7.5,3,2,
-  A,4,10,4,1,
-
-  """
-
-const table_of_b = """
-  B,0,2.5,1,1,Đạt
-  B,1,5,2,2,
-  B,2,7.5,3,2,
-  B,3,10,4,1,
-  B,4,10,4,0,
-
-  """
-
-const old_tables = "\u{feff}paper,raw,reported,equivalent,support,thin_near\nA,0,0,0,1,\n"
 
 // Runs the scene on a simulated machine that has the command and these files. It's here because
 // only this file can name `main`.
@@ -49,71 +19,28 @@ pub fn with_files(files: [(Str, [u8])], scene: fn()) {
   scenarios.run(main, autostart: false, files: files, scene)
 }
 
-// Paper B is one mark harder than paper A.
-fn with_exam(scene: fn()) {
-  scenarios.run(
-    main,
-    autostart: false,
-    files: [
-      ("plan", plan_json),
-      ("a", "paper,total,Q\nA,2,0\nA,3,1\n"),
-      ("b", "paper,total,Q\nB,1,0\nB,2,1\n"),
-      ("out", old_tables),
-    ],
-    scene,
-  )
-}
-
-fn expect_refusal(command: Str, message: Str) {
-  expect run_command(command) == CommandResult { exit_code: 1, stderr: "equate: {message}\n" }
-  expect read_file("out") == old_tables
-}
-
 test "the tables are saved, whatever the order of the files" with scenarios {
   files = each("a b", "b a")
-  with_exam(() => {
+  with_tiny_exam(() => {
     expect run_command("plan {files} --out out").exit_code == 0
     expect read_file("out") == table_of_a + table_of_b
   })
 }
 
-const full_report = """
-  A: the reference
-
-  B -> A
-    Linked to A by the mean method.
-    Evidence: 2 candidates, 25% of marks shared, correlation 1.00, overlap 100%.
-    The linear method would need 100 candidates on each paper.
-
-  These scores are near a cutoff, and are supported by fewer than 2 candidates:
-  cutoff   paper  raw  reported  support
-  Đạt (5)  A        1       2.5        1
-  Đạt (5)  B        0       2.5        1
-
-  """
-
 test "the report explains each method, and lists the thin scores" with scenarios {
-  with_exam(() => {
-    expect run_command("plan a b --out out") == CommandResult { stdout: full_report }
-    write_file("plan", plan_json.replace(`"min_support": 2`, `"min_support": 1`))
+  with_tiny_exam(() => {
+    expect run_command("plan a b --out out") == CommandResult { stdout: tiny_exam.report }
+    write_file("plan", PlanFile { ..tiny_exam.plan, min_support: 1 }.text())
     expect run_command("plan a b --out out").stdout
       .ends_with("No score near a cutoff is supported by fewer than 1 candidate.\n")
-    write_file("plan", plan_json.replace(`{"name": "Đạt", "score": 5}`, ""))
+    write_file("plan", PlanFile { ..tiny_exam.plan, cutoffs: [] }.text())
     expect run_command("plan a b --out out").stdout.ends_with("no cutoffs to check.\n")
   })
 }
 
-test "the report warns of groups that are far apart" with scenarios {
-  with_exam(() => {
-    write_file("b", "paper,total,Q\nB,1,1\nB,2,1\n")
-    expect run_command("plan a b --out out").stdout
-      .contains("Caution: the groups are 1.16 standard")
-  })
-}
-
 test "a paper with no shared question is left out, and the exit code says so" with scenarios {
-  with_exam(() => {
-    write_file("plan", plan_json.replace(`["A", "B"]`, `["A"]`))
+  with_tiny_exam(() => {
+    write_file("plan", PlanFile { ..tiny_exam.plan, shared: [question("Q", "A")] }.text())
     write_file("b", "paper,total\nB,1\n")
     ran = run_command("plan a b --out out")
     expect ran.exit_code == 3 and ran.stderr == "equate: 1 paper couldn't be linked\n"
@@ -123,74 +50,47 @@ test "a paper with no shared question is left out, and the exit code says so" wi
 }
 
 test "a mistake is explained, and leaves the old tables alone" with scenarios {
-  with_exam(() => {
-    expect_refusal("plan a x --out out", `"x": no such file or folder`)
-    expect_refusal("plan a --out out", `there are no scores for "B"`)
-    expect_refusal("plan a b ./a --out out", "./a is given twice")
-    expect_refusal("plan a b --out b", "--out would overwrite b, which is an input")
-    expect_refusal("plan a b --out plan", "--out would overwrite plan, which is an input")
+  with_tiny_exam(() => {
+    expect_refusal(run_command("plan a x --out out"), `"x": no such file or folder`)
+    expect_refusal(run_command("plan a --out out"), `there are no scores for "B"`)
+    expect_refusal(run_command("plan a b ./a --out out"), "./a is given twice")
+    expect_refusal(run_command("plan a b --out b"), "--out would overwrite b, which is an input")
+    expect_refusal(
+      run_command("plan a b --out plan"),
+      "--out would overwrite plan, which is an input",
+    )
     write_file("b", "paper,total,Q\nB,1,0\nB,2,\n")
-    expect_refusal("plan a b --out out", "b: line 3: Q is missing")
-    write_file("plan", plan_json.replace(`"reference": "A"`, `"reference": "C"`))
-    expect_refusal("plan a b --out out", `plan: no paper is named "C"`)
+    expect_refusal(run_command("plan a b --out out"), "b: line 3: Q is missing")
+    write_file("plan", PlanFile { ..tiny_exam.plan, reference: "C" }.text())
+    expect_refusal(run_command("plan a b --out out"), `plan: no paper is named "C"`)
     expect run_command("plan a b").exit_code == 2
   })
 }
 
 test "a table from Python that falls leaves the old tables alone" with scenarios {
   Equating.follow.answer_next([[0, 2, 1, 3, 4]])
-  with_exam(() => expect_refusal("plan a b --out out", `Python's table for "B" failed its check`))
+  with_tiny_exam(
+    () => expect_refusal(
+      run_command("plan a b --out out"),
+      `Python's table for "B" failed its check`,
+    )
+  )
 }
 
 test "whatever fails, the tables are the old ones or the new ones" with scenarios {
-  with_exam(() => check_all_or_nothing("plan a b --out out"))
+  with_tiny_exam(() => check_all_or_nothing("plan a b --out out"))
 }
 
 test "two runs that save to one file act as if one ran after the other" with scenarios {
-  with_exam(() => {
+  with_tiny_exam(() => {
     write_file("late", "paper,total,Q\nB,4,1\n")
     check_concurrent("plan a b --out out", "plan a b late --out out")
   })
 }
 
-// A plan of 20-mark papers, each named by a letter, with A as the reference. Each block of shared
-// questions is named by its papers, and is given with its marks.
-fn lettered_plan(papers: Str, blocks: [(Str, Int)], settings: Str = "") -> Text {
-  listed = papers.char_list().map(name => "\{'name': '{name}', 'max': 20}")
-  shared = blocks.map(((name, marks)) => {
-    on = name.char_list().map(paper => "'{paper}'")
-    "\{'name': '{name}', 'max': {marks}, 'papers': [{on.join(", ")}]}"
-  })
-
-  text = """
-    \{
-      'reference': 'A', 'scale': \{'min': 0, 'max': 10, 'step': 0.5}, {settings}
-      'papers': [{listed.join(", ")}], 'shared': [{shared.join(", ")}]
-    }
-    """
-  text.replace("'", `"`)
-}
-
-fn saved_papers() -> List<Text> { Set.of(saved_rows().map(row => row.paper)).keys() }
-
-fn question(name: Str, papers: Str, marks: Int = 1, leaked_on: Str = "") -> Text {
-  leaks = if leaked_on.is_empty() { "" } else { ", 'leaked_on': {letters(leaked_on)}" }
-  "\{'name': '{name}', 'max': {marks}, 'papers': {letters(papers)}{leaks}}"
-}
-
-fn letters(papers: Str) -> Text {
-  "[{papers.char_list().map(paper => "'{paper}'").join(", ")}]"
-}
-
-fn run_screening(written: Str, columns: Str, rows: [Text]) -> CommandResult {
-  write_file("plan", written)
-  write_file("all", "paper,total,{columns}\n" + rows.join(""))
-  run_command("plan all --out out")
-}
-
 test "forgetting the name after --out destroys no scores" with scenarios {
-  room_1 = "paper,total,Q\n" + sample_scores.rows(sample_scores.room_1).join("")
-  room_2 = "paper,total,Q\n" + sample_scores.rows(sample_scores.room_2).join("")
+  plan = PlanFile { papers: papers("AB", out_of: 20), shared: [question("Q", "AB", marks: 4)] }
+  (room_1, room_2) = (plan.score_file(sample_scores.room_1), plan.score_file(sample_scores.room_2))
   stdout = """
     A: the reference
 
@@ -202,8 +102,8 @@ test "forgetting the name after --out destroys no scores" with scenarios {
     The plan has no cutoffs to check.
 
     """
-  with_exam(() => {
-    write_file("plan", lettered_plan("AB", [("AB", 4)]).replace(`"AB"`, `"Q"`))
+  with_old_tables(() => {
+    write_file("plan", plan.text())
     write_file("room1.csv", room_1)
     write_file("room2.csv", room_2)
     write_file("out", table_of_a.replace("\n", "\r\n"))
@@ -216,13 +116,16 @@ test "forgetting the name after --out destroys no scores" with scenarios {
 
 test "the file that --out would destroy is named, though its scores are also missing"
     with scenarios {
-  with_exam(() => {
-    expect_refusal("plan --out a b", "--out would overwrite a, which doesn't hold earlier tables")
+  with_tiny_exam(() => {
+    expect_refusal(
+      run_command("plan --out a b"),
+      "--out would overwrite a, which doesn't hold earlier tables",
+    )
   })
 }
 
 test "a file that can't be read isn't replaced" with scenarios {
-  with_exam(() => {
+  with_tiny_exam(() => {
     scenarios.main_host().edit_disk(disk => {
       with Fs, Disk, FileInfo, FileControl = edit disk {
         file_details.chmod("out", 0o200) catch _ { panic("the file is ours") }
@@ -264,11 +167,11 @@ test "a run replaces just the files that are empty or hold tables" (contents: Co
   is_spare = held.is_empty()
     or held.starts_with("paper,raw,reported")
     or held.starts_with("\u{feff}paper,raw,reported")
-  with_exam(() => {
+  with_tiny_exam(() => {
     write_file("out", held)
     ran = run_command("plan a b --out out")
     if is_spare {
-      expect ran == CommandResult { stdout: full_report }
+      expect ran == CommandResult { stdout: tiny_exam.report }
       expect read_file("out") == table_of_a + table_of_b
     } else {
       expect read_file_bytes("out") == held
@@ -286,195 +189,6 @@ fn with_rulings(written: Str, paper: Str, rulings: Str) -> Text {
 
   name = "\"name\": \"{paper}\""
   written.replace(name, "{name}, \"rulings\": [{listed.join(", ")}]")
-}
-
-test "a ruling is saved, beside the equivalent and support that were calculated" with scenarios {
-  with_exam(() => {
-    write_file("plan", with_rulings(plan_json, "B", "3: 9.5"))
-    expect run_command("plan a b --out out").exit_code == 0
-    expect read_file("out") == table_of_a + table_of_b.replace("B,3,10,4,1,", "B,3,9.5,4,1,")
-  })
-}
-
-test "a ruling that would make a table fall leaves the old tables alone" with scenarios {
-  falls = "a higher score can't report lower, but 1 would report as 8 and 2 as"
-  with_exam(() => {
-    write_file("plan", with_rulings(plan_json, "B", "1: 8"))
-    expect_refusal("plan a b --out out", "rulings of \"B\": {falls} 7.5")
-    write_file("plan", with_rulings(plan_json, "A", "1: 8"))
-    expect_refusal("plan a b --out out", "rulings of \"A\": {falls} 5")
-  })
-}
-
-test "a paper with no table has no order for its rulings to break" with scenarios {
-  with_exam(() => {
-    write_file("plan", with_rulings(plan_json.replace(`["A", "B"]`, `["A"]`), "B", "1: 8, 2: 3"))
-    write_file("b", "paper,total\nB,1\n")
-    expect run_command("plan a b --out out").exit_code == 3
-    expect read_file("out") == table_of_a
-  })
-}
-
-// Papers A and B have ten marks each, and share a block of four. `more` adds to the list of papers.
-fn board_plan(settings: Str, more: Str = "") -> Text {
-  text = """
-    \{
-      'reference': 'A', 'scale': \{'min': 0, 'max': 10, 'step': 0.5}, {settings},
-      'papers': [\{'name': 'A', 'max': 10}, \{'name': 'B', 'max': 10}{more}],
-      'shared': [{question("Q", "AB", marks: 4)}]
-    }
-    """
-  text.replace("'", `"`)
-}
-
-fn one_cutoff(name: Str, score: Int, min_support: Int) -> Text {
-  "'cutoffs': [\{'name': '{name}', 'score': {score}}], 'min_support': {min_support}"
-}
-
-// Ten candidates, with totals from `lowest` to six more. In `cells`, Q and R stand for their marks
-// on blocks of four and two.
-fn ten_candidates(paper: Str, lowest: Int, cells: Str = "Q") -> Text {
-  above = [0, 1, 2, 2, 3, 3, 4, 4, 5, 6]
-  (q, r) = ([0, 1, 1, 2, 2, 2, 2, 3, 3, 4], [0, 0, 1, 1, 1, 1, 1, 1, 2, 2])
-  rows = List.filled_by(10, at => {
-    "{paper},{lowest + above[at]},{cells.replace("Q", "{q[at]}").replace("R", "{r[at]}")}\n"
-  })
-
-  rows.join("")
-}
-
-const b_linked_to_a = """
-  B -> A
-    Linked to A by the mean method.
-    Evidence: 10 candidates, 40% of marks shared, correlation 0.94, overlap 100%.
-    The linear method would need 100 candidates on each paper.
-  """
-
-fn run_two_papers(written: Str, lowest_on_b: Int = 3) -> CommandResult {
-  run_screening(written, "Q", [ten_candidates("A", 2), ten_candidates("B", lowest_on_b)])
-}
-
-test "a ruling moves the scores that are near a cutoff, and they're still thin" with scenarios {
-  written = with_rulings(board_plan(one_cutoff("Pass", 5, 6)), "B", "5: 5")
-  stdout = """
-    A: the reference
-
-    {b_linked_to_a}
-      Ruling: 5 reports as 5 (calculated: 4).
-
-    These scores are near a cutoff, and are supported by fewer than 6 candidates:
-    cutoff    paper  raw  reported  support
-    Pass (5)  A        4         4        5
-    Pass (5)  B        4         3        4
-    Pass (5)  B        5         5        5
-
-    """
-  with_exam(() => { expect run_two_papers(written) == CommandResult { stdout } })
-}
-
-test "rulings are reported from the lowest raw score up" with scenarios {
-  written = with_rulings(board_plan(one_cutoff("Floor", 1, 2)), "B", "9: 9.5, 0: 0")
-  stdout = """
-    A: the reference
-
-    {b_linked_to_a}
-      Ruling: 0 reports as 0 (calculated: 1).
-      Ruling: 9 reports as 9.5 (calculated: 10).
-
-    These scores are near a cutoff, and are supported by fewer than 2 candidates:
-    cutoff     paper  raw  reported  support
-    Floor (1)  A        0         0        0
-    Floor (1)  A        1         1        1
-    Floor (1)  B        0         0        1
-
-    """
-  with_exam(() => {
-    expect run_two_papers(written, lowest_on_b: 1) == CommandResult { stdout }
-  })
-}
-
-const paper_c = ", \{'name': 'C', 'max': 10}"
-
-test "a ruling doesn't reach a paper that's linked through its own" with scenarios {
-  block = question("R", "BC", marks: 2).replace("'", `"`)
-  chained = board_plan(one_cutoff("Pass", 5, 8), paper_c).replace(`"B"]}`, "\"B\"]}, {block}")
-  written = with_rulings(with_rulings(chained, "A", "10: 10"), "B", "6: 4.5")
-  rows = [ten_candidates("A", 2, "Q,"), ten_candidates("B", 3, "Q,R"), ten_candidates("C", 3, ",R")]
-  stdout = """
-    A: the reference
-      Ruling: 10 reports as 10 (calculated: 10).
-
-    {b_linked_to_a}
-      Ruling: 6 reports as 4.5 (calculated: 5).
-
-    C -> B -> A
-      Linked to B by the mean method.
-      Evidence: 10 candidates, 20% of marks shared, correlation 0.91, overlap 100%.
-      The linear method would need 100 candidates on each paper.
-
-    These scores are near a cutoff, and are supported by fewer than 8 candidates:
-    cutoff    paper  raw  reported  support
-    Pass (5)  A        4         4        5
-    Pass (5)  A        5         5        6
-    Pass (5)  B        6       4.5        6
-    Pass (5)  B        7         6        5
-    Pass (5)  C        5         4        5
-    Pass (5)  C        6         5        6
-
-    """
-  with_exam(() => {
-    expect run_screening(written, "Q,R", rows) == CommandResult { stdout }
-  })
-}
-
-test "rulings don't give a paper a table" with scenarios {
-  written = with_rulings(with_rulings(board_plan("'cutoffs': []", paper_c), "B", ""), "C", "5: 5")
-  rows = [ten_candidates("A", 2), ten_candidates("B", 3), ten_candidates("C", 2, "")]
-  stdout = """
-    A: the reference
-
-    {b_linked_to_a}
-
-    C: NOT LINKED. No chain of shared questions leads to the reference.
-
-    The plan has no cutoffs to check.
-
-    """
-  with_exam(() => {
-    expect run_screening(written, "Q", rows)
-      == CommandResult { exit_code: 3, stdout, stderr: "equate: 1 paper couldn't be linked\n" }
-    expect saved_papers() == ["A", "B"]
-  })
-}
-
-test "a caution goes by the ruled score, and comes before the rulings" with scenarios {
-  in_halves = board_plan(one_cutoff("Top", 9, 0)).replace(`"B", "max"`, `"B", "step": 0.5, "max"`)
-  written = with_rulings(in_halves, "B", "10: 8.5, 2.5: 2")
-  stdout = """
-    A: the reference
-
-    {b_linked_to_a}
-      Caution: even full marks on this paper miss Top (9).
-      Ruling: 2.5 reports as 2 (calculated: 1.5).
-      Ruling: 10 reports as 8.5 (calculated: 9).
-
-    No score near a cutoff is supported by fewer than 0 candidates.
-
-    """
-  with_exam(() => { expect run_two_papers(written) == CommandResult { stdout } })
-}
-
-test "an invalid ruling leaves the old tables alone" with scenarios {
-  (rulings, problem) = [
-    ("5.5: 4.5", "5.5 isn't one of its raw scores"),
-    ("5: 4.25", "4.25 isn't one of the scale's steps"),
-    ("5: 5, 5: 5", "5 is listed twice"),
-  ][each(0..3)]
-  with_exam(() => {
-    expect run_two_papers(with_rulings(board_plan(one_cutoff("Pass", 5, 30)), "B", rulings))
-      == CommandResult { exit_code: 1, stderr: "equate: plan: rulings of \"B\": {problem}\n" }
-    expect read_file("out") == old_tables
-  })
 }
 
 // The proofs begin once the files are read, and end before anything is written. The rest of this
@@ -595,7 +309,7 @@ fn expect_the_rules(exam: Exam, minimum: Int) {
 }
 
 test "the saved tables and the report keep the rules for any exam" (exam: Exam) with scenarios {
-  with_exam(() => expect_the_rules(exam, 1))
+  with_old_tables(() => expect_the_rules(exam, 1))
 }
 
 test "the rules hold when a group only just meets the minimum, or only just misses it" (
@@ -603,7 +317,9 @@ test "the rules hold when a group only just meets the minimum, or only just miss
   paper: exam_model.PaperNumber,
   is_short: Bool,
 ) with scenarios {
-  with_exam(() => expect_the_rules(exam, exam.candidates(paper) + if is_short { 1 } else { 0 }))
+  with_old_tables(
+    () => expect_the_rules(exam, exam.candidates(paper) + if is_short { 1 } else { 0 })
+  )
 }
 
 // Returns the rows with their rulings in place, and the lines that report those.
@@ -667,5 +383,5 @@ test "rulings are saved and reported for any exam, unless a table would fall" (
   exam: Exam,
   rulings: exam_model.Rulings,
 ) with scenarios {
-  with_exam(() => expect_rulings(exam, rulings))
+  with_old_tables(() => expect_rulings(exam, rulings))
 }

@@ -3,6 +3,14 @@ import server/scenarios { CommandResult }
 import ./exam_files { Cutoff, PlanFile, papers, question }
 import ./machine { run_exam, with_old_tables }
 import ./sample_scores
+import ./tiny_exam
+
+test "the report warns of groups that are far apart" with scenarios {
+  with_old_tables(() => {
+    expect run_exam(tiny_exam.plan, "A 2:0 3:1 B 1:1 2:1").stdout
+      .contains("Caution: the groups are 1.16 standard")
+  })
+}
 
 test "a link with too few marks or too low a correlation has a caution" with scenarios {
   plan = PlanFile {

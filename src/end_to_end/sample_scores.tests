@@ -1,20 +1,4 @@
-// The scores of some simulated exams, written compactly. A paper's letter is followed by its
-// candidates. Each has a total, and then a digit for each shared question, or - if it wasn't set.
-
-// Returns the rows of a score file.
-pub fn rows(written: Str) -> List<Text> {
-  var paper = "", unpacked = List<Text>()
-  for word in written.words() {
-    if word.cut(':') is (total, some(answers)) {
-      cells = answers.char_list().map(answer => if answer == '-' { "" } else { "{answer}" })
-      unpacked.push("{paper},{total},{cells.join(",")}\n")
-    } else {
-      paper = word
-    }
-  }
-
-  unpacked
-}
+// The scores of some simulated exams, written as `PlanFile.score_file` takes them.
 
 // Q1 and Q2 leaked on B, and C is too small to show it.
 pub const tiny_bridge = """

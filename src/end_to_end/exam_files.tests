@@ -14,7 +14,7 @@ pub data PlanFile is Json {
   max_drift: Int? = none,
 }
 
-pub data Scale { min: Int = 0, max: Int = 10, step: Hundredths = 0.5 }
+pub data Scale { min: Hundredths = 0, max: Hundredths = 10, step: Hundredths = 0.5 }
 pub data Paper { name: Text, max: Int, step: Hundredths? = none, rulings: List<Ruling>? = none }
 pub data Question { name: Text, max: Hundredths, papers: List<Text>, leaked_on: List<Text>? = none }
 pub data Cutoff { name: Text, score: Hundredths, margin: Hundredths? = none }

@@ -1,7 +1,8 @@
 // A generated exam, the files that staff would write for it, and what README.md says of it.
 // It calls none of the program's code, so that it can't share a mistake.
-import ./drift_model { Answers }
-import ./marks { Hundredths }
+import ../drift_model { Answers }
+import ../marks { Hundredths }
+import ./exam_files { Cutoff, Paper, PlanFile, Question, Scale }
 
 pub type PaperNumber = Int where 0 <= it < 4
 type Answer = Int where 0 <= it <= 2
@@ -66,37 +67,33 @@ fn Exam.margin(self, cutoff: Int) -> Hundredths? {
   @cutoffs[cutoff].margin.map(parts => (@scale.max - @scale.min).div(50, :down) * parts)
 }
 
-fn names(chosen: [Int]) -> Text { "[{chosen.map(paper => "'P{paper}'").join(", ")}]" }
+fn names(chosen: [Int]) -> List<Text> { chosen.map(paper => "P{paper}") }
 
-pub fn Exam.plan_file(self, minimum: Int) -> Text {
+pub fn Exam.plan(self, minimum: Int) -> PlanFile {
   listed = papers.map(paper => {
     length = @sittings[paper].length
-    "\{'name': 'P{paper}', 'max': {length.max}, 'step': {length.step}}"
+    Paper { name: "P{paper}", max: length.max, step: length.step }
   })
 
   shared = questions.map(question => {
     on = papers.filter(paper => @sittings[paper].has_question[question])
     leaked_on = on.filter(paper => @leaks.has(Leak { question, paper }))
-    "\{'name': 'Q{question}', 'max': 2, 'papers': {names(on)}, 'leaked_on': {names(leaked_on)}}"
+    Question { name: "Q{question}", max: 2, papers: names(on), leaked_on: names(leaked_on) }
   })
 
   cutoffs = List.filled_by(3, cutoff => {
-    margin = if @margin(cutoff) is some(given) { ", 'margin': {given}" } else { "" }
-    "\{'name': 'C{cutoff}', 'score': {@cutoff_score(cutoff)}{margin}}"
+    Cutoff { name: "C{cutoff}", score: @cutoff_score(cutoff), margin: @margin(cutoff) }
   })
 
-  text = """
-    \{
-      'reference': 'P{@reference}',
-      'scale': \{'min': {@scale.min}, 'max': {@scale.max}, 'step': {@scale.step}},
-      'min_candidates': {minimum},
-      'max_drift': {@tolerance.max_drift},
-      'papers': [{listed.join(", ")}],
-      'shared': [{shared.join(", ")}],
-      'cutoffs': [{cutoffs.join(", ")}]
-    }
-    """
-  text.replace("'", `"`)
+  PlanFile {
+    reference: "P{@reference}",
+    scale: Scale { min: @scale.min, max: @scale.max, step: @scale.step },
+    papers: listed,
+    shared,
+    cutoffs,
+    min_candidates: minimum,
+    max_drift: @tolerance.max_drift,
+  }
 }
 
 // The candidates are dealt into files 0 and 1, whose columns aren't in the plan's order. File 1 has
@@ -222,13 +219,16 @@ pub fn Exam.is_near(self, cutoff: Int, reported: [Hundredths], at: Int) -> Bool 
     or (0 < missing < reported.size and (at == missing - 1 or at == missing))
 }
 
-// Returns the candidates, the percent of marks shared and the overlap, on `paper`'s side of a link.
-pub fn Exam.evidence(self, paper: Int, other: Int) -> (Int, Int, Int) {
+// One paper's side of a link. `shared` and `overlap` are in percent.
+pub data Side { candidates: Int, shared: Int, overlap: Int }
+
+pub fn Exam.evidence(self, paper: Int, other: Int) -> Side {
   both = @screen(paper, other).0
   size = @candidates(paper)
   theirs = @sittings[other].batches.map(batch => batch.won(both))
   matched = @count(paper, batch => theirs.has(batch.won(both)))
-  (size, 200 * both.size / @sittings[paper].length.max, 100 * matched / size)
+  shared = 200 * both.size / @sittings[paper].length.max
+  Side { candidates: size, shared, overlap: 100 * matched / size }
 }
 
 // In hundredths of a standard deviation. It's minus if the paper's group did worse than the

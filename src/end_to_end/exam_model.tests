@@ -1,7 +1,7 @@
 // A generated exam, the files that staff would write for it, and what README.md says of it.
 // It calls none of the program's code, so that it can't share a mistake.
-import ../drift_model { Answers }
-import ../marks { Hundredths }
+import /src/drift_model { Answers }
+import /src/marks { Hundredths }
 import ./exam_files { Cutoff, Paper, PlanFile, Question, Scale }
 
 pub type PaperNumber = Int where 0 <= it < 4

@@ -1,6 +1,6 @@
 // Which cautions a paper's section of the report has, and in what order.
 import server/scenarios { CommandResult }
-import ./exam_files { Cutoff, PlanFile, papers, question }
+import ./exam_files { Cutoff, PlanFile, Scale, papers, question }
 import ./machine { run_exam, with_old_tables }
 import ./sample_scores
 import ./tiny_exam
@@ -87,6 +87,39 @@ test "small gaps that add up along a chain have a caution" with scenarios {
   with_old_tables(() => {
     expect run_exam(plan, sample_scores.small_gaps) == CommandResult { stdout }
   })
+}
+
+test "a cutoff that even a zero reaches has a caution, unless it's the bottom of the scale"
+    with scenarios {
+  plan = PlanFile {
+    scale: Scale { step: 0.25 },
+    papers: papers("AB", out_of: 10),
+    shared: [question("Q", "AB", marks: 4)],
+    cutoffs: [
+      Cutoff { name: "Sat", score: 0 },
+      Cutoff { name: "Floor", score: 2 },
+      Cutoff { name: "Fair", score: 2.25 },
+    ],
+    min_support: 0,
+  }
+
+  scores = """
+    A 3:0 4:1 5:1 5:2 6:2 6:2 7:2 7:3 8:3 9:4
+    B 1:0 2:1 3:1 3:2 4:2 4:2 5:2 5:3 6:3 7:4
+    """
+  stdout = """
+    A: the reference
+
+    B -> A
+      Linked to A by the mean method.
+      Evidence: 10 candidates, 40% of marks shared, correlation 0.94, overlap 100%.
+      The linear method would need 100 candidates on each paper.
+      Caution: even a zero on this paper reaches Floor (2).
+
+    No score near a cutoff is supported by fewer than 0 candidates.
+
+    """
+  with_old_tables(() => { expect run_exam(plan, scores) == CommandResult { stdout } })
 }
 
 test "a link's cautions come first, then its chain's, then those about cutoffs" with scenarios {

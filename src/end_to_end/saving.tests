@@ -4,8 +4,8 @@ import server/scenarios {
   CommandResult, check_all_or_nothing, check_concurrent, read_file, read_file_bytes, run_command,
   write_file,
 }
-import ./exam_files { PlanFile, papers, question }
-import ./machine { expect_refusal, old_tables, with_old_tables }
+import ./exam_files { PlanFile, Scale, papers, question }
+import ./machine { expect_refusal, old_tables, run_exam, with_old_tables }
 import ./sample_scores
 import ./tiny_exam { table_of_a, table_of_b, with_tiny_exam }
 
@@ -73,6 +73,56 @@ test "a file that can't be read isn't replaced" with scenarios {
     ran = run_command("plan a b --out out")
     expect ran.exit_code == 1 and ran.stdout == "" and ran.stderr.contains("overwrite out")
     expect read_file("out") == old_tables
+  })
+}
+
+const ten_marks = PlanFile {
+  scale: Scale { step: 0.25 },
+  papers: papers("AB", out_of: 10),
+  shared: [question("Q", "AB", marks: 4)],
+}
+
+const ten_on_a = "A 3:0 4:1 5:1 5:2 6:2 6:2 7:2 7:3 8:3 9:4"
+const ten_on_b = "B 2:0 3:1 4:1 4:2 5:2 5:2 6:2 6:3 7:3 8:4"
+
+test "a file that only begins as tables do ends up holding just the new tables" with scenarios {
+  stdout = """
+    A: the reference
+
+    B -> A
+      Linked to A by the mean method.
+      Evidence: 10 candidates, 40% of marks shared, correlation 0.94, overlap 100%.
+      The linear method would need 100 candidates on each paper.
+
+    The plan has no cutoffs to check.
+
+    """
+  with_old_tables(() => {
+    write_file("out", "paper,raw,reported,note\nB,4,5,checked\n")
+    expect run_exam(ten_marks, "{ten_on_a} {ten_on_b}") == CommandResult { stdout }
+    expect run_command("plan scores --out fresh").exit_code == 0
+    expect read_file("out") == read_file("fresh")
+  })
+}
+
+test "a run that's refused makes no file" with scenarios {
+  (command, exit_code, word) = each(
+    ("plan impossible --out tables", 1, "impossible with"),
+    ("plan a b ./a --out tables", 1, "twice"),
+    ("plan both", 2, "--out"),
+  )
+  inputs = [
+    ("plan", ten_marks.text()),
+    ("a", ten_marks.score_file(ten_on_a)),
+    ("b", ten_marks.score_file(ten_on_b)),
+    ("both", ten_marks.score_file("{ten_on_a} {ten_on_b}")),
+    ("impossible", ten_marks.score_file("{ten_on_a} {ten_on_b} 10:3")),
+  ]
+  with_old_tables(() => {
+    for (name, text) in inputs { write_file(name, text) }
+    ran = run_command(command)
+    expect ran.exit_code == exit_code and ran.stdout == "" and ran.stderr.contains(word)
+    expect read_file("tables") is none
   })
 }
 

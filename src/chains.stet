@@ -1,7 +1,8 @@
 // Finds each paper's way to the reference paper, through papers that share questions.
+import ./barring { Drifted, carries_drift, is_barred, lists_drifts, would_carry }
 import ./methods { Evidence, Method, choose }
-import ./plan { Plan }
-import ./screening { Drifted, Pair, has_drifted, lists_drifts }
+import ./plan { Plan, have_common_question }
+import ./screening { Pair }
 
 // One step from a paper to another, with the questions and the evidence for linking them.
 pub data Hop {
@@ -22,10 +23,6 @@ const ample_group = 100
 
 pub fn Hop.method(self) -> Method { choose(@evidence) }
 
-pub spec fn have_common_question(plan: Plan, a: Size, b: Size) -> Bool {
-  any question in plan.shared { question.papers.has(a) and question.papers.has(b) }
-}
-
 // The paper that `hops[at..]` starts from. With no hops left, that has to be the reference.
 spec fn paper_at(plan: Plan, hops: [Hop], at: Int) -> Size {
   if 0 <= at < hops.size { hops[at].source } else { plan.reference }
@@ -36,27 +33,6 @@ pub spec fn is_chain(plan: Plan, paper: Size, hops: [Hop]) -> Bool {
   paper_at(plan, hops, 0) == paper and every at, hop in hops {
     hop.target == paper_at(plan, hops, at + 1)
       and have_common_question(plan, hop.source, hop.target)
-  }
-}
-
-// A link from `paper` on these questions, followed by `rest`, keeps a question all the way to a
-// paper where it has drifted from `paper`.
-pub spec fn carries_drift(pairs: [Pair], paper: Size, questions: [Size], rest: [Hop]) -> Bool {
-  opaque
-
-  any question in questions {
-    any end, last in rest {
-      has_drifted(pairs, paper, last.target, question)
-        and every at in 0..=end { rest[at].questions.has(question) }
-    }
-  }
-}
-
-// Some question is kept by every link between two of the chain's papers, and has drifted between
-// them. Neighbors need no test, since a link never keeps what has drifted between its own papers.
-pub spec fn is_barred(pairs: [Pair], chain: [Hop]) -> Bool {
-  any at, hop in chain {
-    carries_drift(pairs, hop.source, hop.questions, chain[at + 1..])
   }
 }
 
@@ -135,7 +111,7 @@ pub fn find(plan: Plan, pairs: [Pair], hops: [Hop]) -> List<Chain?> {
   // No paper would have a better chain through another of its neighbors.
   claim every hop in hops { not is_missed(pairs, result, hop) }
 
-  drifted = screening.drifted(pairs)
+  drifted = barring.list_drifts(pairs)
   var chains: List<Chain?> = List.filled(plan.papers.size, none)
   var offers: List<Preference?> = List.filled(hops.size, none)
   chains[plan.reference] = List<Hop>()
@@ -251,19 +227,6 @@ fn find_best(offers: [Preference?]) -> Size? {
   }
 
   best?.0
-}
-
-fn would_carry(drifted: Drifted, hop: Hop, rest: [Hop]) -> Bool {
-  claim every pairs: List<Pair> {
-    if lists_drifts(drifted, pairs) {
-      result == carries_drift(pairs, hop.source, hop.questions, rest)
-    }
-  }
-
-  hop.questions.any(question => {
-    end = rest.find_where(next => not next.questions.has(question)) else rest.size
-    rest[..end].any(next => drifted.has((hop.source, next.target, question)))
-  })
 }
 
 fn extended(chains: [Chain?], hop: Hop) -> Chain {

@@ -1,11 +1,12 @@
 // Builds the conversion table of every paper that can be linked to the reference.
-import ./chains { Chain, Hop, carries_drift, have_common_question, is_barred, is_chain }
+import ./barring { carries_drift, is_barred }
+import ./chains { Chain, Hop, is_chain }
 import ./conversion { Conversion }
 import ./equating { Equating, Link }
 import ./evidence { Summary, describes, has_pythons_correlation, head_count, summarizes }
 import ./marks { Equivalent, Hundredths, as_equivalent }
 import ./methods { choose }
-import ./plan { Plan }
+import ./plan { Plan, have_common_question }
 import ./scores { Scores }
 import ./screening { Pair, are_screened }
 

@@ -86,6 +86,10 @@ pub spec fn Plan.is_common(self, question: Size, a: Size, b: Size) -> Bool {
   question < @shared.size and @shared[question].papers.has(a) and @shared[question].papers.has(b)
 }
 
+pub spec fn have_common_question(plan: Plan, a: Size, b: Size) -> Bool {
+  any question in plan.shared { question.papers.has(a) and question.papers.has(b) }
+}
+
 // Returns the questions that are on both papers, in the plan's order.
 pub fn Plan.common_questions(self, a: Size, b: Size) -> List<Size> {
   claim every at: Size {

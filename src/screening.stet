@@ -1,8 +1,7 @@
 // Decides, for each two papers, which of their shared questions can still be trusted.
-import ./chains { have_common_question }
 import ./drift { Drift }
 import ./marks { Marks }
-import ./plan { Plan }
+import ./plan { Plan, have_common_question }
 import ./scores { Band, Scores }
 
 // Two papers in the plan's order, and what became of each question that they share.
@@ -14,15 +13,6 @@ pub data Pair {
   kept: List<Size> = [],
   makes_link: Bool,
 } where first < second
-
-// The question is reported as drifted between the two papers, which may be in either order.
-pub spec fn has_drifted(pairs: [Pair], a: Size, b: Size, question: Size) -> Bool {
-  any pair in pairs {
-    pair.first == min(a, b)
-      and pair.second == max(a, b)
-      and any found in pair.drifts { found.question == question }
-  }
-}
 
 pub spec fn needs_screening(plan: Plan, scores: Scores, a: Size, b: Size) -> Bool {
   a < b < plan.papers.size
@@ -166,31 +156,4 @@ fn is_enough_left(plan: Plan, drifts: [Drift], kept: [Size]) -> Bool {
 
   drifted = plan.marks_of(drifts.map(found => found.question))
   not kept.is_empty() and drifted * 3 <= drifted + plan.marks_of(kept)
-}
-
-// Two papers, in either order, and a question that has drifted between them.
-pub type Drifted = Set<(Size, Size, Size)>
-
-pub spec fn lists_drifts(listed: Drifted, pairs: [Pair]) -> Bool {
-  every a: Size {
-    every b: Size {
-      every question: Size {
-        listed.has((a, b, question)) == has_drifted(pairs, a, b, question)
-      }
-    }
-  }
-}
-
-pub fn drifted(pairs: [Pair]) -> Drifted {
-  claim lists_drifts(result, pairs)
-
-  var listed: Drifted = Set()
-  for at, pair in pairs {
-    invariant lists_drifts(listed, pairs[..at])
-
-    listed.extend(pair.drifts.map(found => (pair.first, pair.second, found.question)))
-    listed.extend(pair.drifts.map(found => (pair.second, pair.first, found.question)))
-  }
-
-  listed
 }

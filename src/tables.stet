@@ -1,6 +1,7 @@
 // The finished tables, and the CSV file that holds them.
 import csv
-import ./chains { Chain, carries_drift, is_barred, is_chain }
+import ./barring { carries_drift, is_barred }
+import ./chains { Chain, is_chain }
 import ./linking {
   Linked, Stage, are_stages, came_from_python, has_enough_candidates, is_measured, is_pythons_gap,
   reports_last_stage, rests_on_kept,

@@ -2,6 +2,9 @@
 import ./barring { Drifted, carries_drift, is_barred, lists_drifts, would_carry }
 import ./methods { Evidence, Method, choose }
 import ./plan { Plan, have_common_question }
+import ./preferences {
+  Preference, is_better, is_preference, outranks, preference, preference_agrees,
+}
 import ./screening { Pair }
 
 // One step from a paper to another, with the questions and the evidence for linking them.
@@ -14,12 +17,6 @@ pub data Hop {
 }
 
 pub type Chain = List<Hop>
-
-// The higher is the better chain.
-type Preference = (Int, Int, Int, Int, Int)
-
-// When chains are compared, a larger group than this counts for no more.
-const ample_group = 100
 
 pub fn Hop.method(self) -> Method { choose(@evidence) }
 
@@ -34,36 +31,6 @@ pub spec fn is_chain(plan: Plan, paper: Size, hops: [Hop]) -> Bool {
     hop.target == paper_at(plan, hops, at + 1)
       and have_common_question(plan, hop.source, hop.target)
   }
-}
-
-// How rich the simplest method of these hops is, from 0 to 2.
-spec fn richness(hops: [Hop]) -> Int {
-  if any hop in hops { hop.method() is :mean } { return 0 }
-  if any hop in hops { hop.method() is :linear } { return 1 }
-  2
-}
-
-// A richer chain is better than another whatever their groups, and so is a shorter one as rich.
-spec fn outranks(a: [Hop], b: [Hop]) -> Bool {
-  richness(a) > richness(b) or (richness(a) == richness(b) and a.size < b.size)
-}
-
-// `b` leads to a group of under 100, and every group that `a` leads to is larger than that one.
-spec fn has_larger_groups(a: [Hop], b: [Hop]) -> Bool {
-  any small in b {
-    small.target_candidates < 100
-      and every hop in a { hop.target_candidates > small.target_candidates }
-  }
-}
-
-spec fn is_better(a: [Hop], b: [Hop]) -> Bool {
-  if outranks(a, b) { return true }
-  if outranks(b, a) or a.size == 0 { return false }
-  if has_larger_groups(a, b) { return true }
-  if has_larger_groups(b, a) { return false }
-  (ours, theirs) = (a[0].evidence, b[0].evidence)
-  ours.shared > theirs.shared
-    or (ours.shared == theirs.shared and ours.candidates > theirs.candidates)
 }
 
 // The hop's source would get a better chain by taking it, and one that isn't barred.
@@ -235,39 +202,6 @@ fn extended(chains: [Chain?], hop: Hop) -> Chain {
   var chain: Chain = [hop]
   chain.extend(chains[hop.target] else panic("the hop leads to a linked paper"))
   chain
-}
-
-spec fn is_preference(rank: Preference, chain: [Hop]) -> Bool {
-  opaque
-
-  chain.size > 0
-    and rank.0 == richness(chain)
-    and rank.1 == -chain.size
-    and rank.2 <= 100
-    and (every hop in chain { rank.2 <= hop.target_candidates })
-    and (rank.2 == 100 or any hop in chain { rank.2 == hop.target_candidates })
-    and rank.3 == chain[0].evidence.shared
-    and rank.4 == chain[0].evidence.candidates
-}
-
-proof fn preference_agrees(lower: Preference?, higher: Preference?, a: [Hop], b: [Hop]) {
-  claim if lower is some(low)
-      and higher is some(high)
-      and low <= high
-      and is_preference(low, a)
-      and is_preference(high, b) {
-    not is_better(a, b) and not outranks(a, b)
-  }
-}
-
-// A chain is only as good as its simplest method, and each further hop or small group adds error.
-fn preference(chain: [Hop]) -> Preference {
-  claim is_preference(result, chain)
-
-  simplest = chain.map(hop => Int(hop.method())).min() else panic("the chain has a hop")
-  smallest = chain.map(hop => hop.target_candidates).min() else panic("the chain has a hop")
-  first = chain[0].evidence
-  (simplest, -chain.size, min(smallest, ample_group), first.shared, first.candidates)
 }
 
 // No tie holds both one of these papers and one of the rest.

@@ -7,6 +7,7 @@ import ./evidence { Summary, describes, has_pythons_correlation, head_count, sum
 import ./marks { Equivalent, Hundredths, as_equivalent }
 import ./methods { choose }
 import ./plan { Plan, have_common_question }
+import ./routing
 import ./scores { Scores }
 import ./screening { Pair, are_screened }
 
@@ -48,7 +49,7 @@ pub fn link_all(plan: Plan, scores: Scores, pairs: [Pair]) -> List<Linked?> {
     if scores.by_total(at).sum() == 0 { fail LinkingError.no_candidates(paper.name) }
   }
 
-  found = chains.find(plan, pairs, possible_hops(plan, scores, pairs))
+  found = routing.find(plan, pairs, possible_hops(plan, scores, pairs))
   var entries = List<Linked?>()
   for paper, way in found {
     invariant every at in 0..paper { entries[at]?.chain == found[at] }

@@ -1,5 +1,5 @@
 import ./drift { Drift }
-import ./methods { Percent }
+import ./methods { Evidence, Percent }
 import ./plan { Paper }
 import ./samples
 

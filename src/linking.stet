@@ -16,6 +16,7 @@ pub data Stage { paper: Size, equivalents: List<Equivalent> }
 
 // `stages` begins with the paper itself and ends with the reference. `gap` is how much stronger
 // the paper's group is than the next on its chain, and is zero for the reference.
+// `conversion` is as calculated, before any rulings.
 pub data Linked { chain: Chain, gap: Hundredths, stages: List<Stage>, conversion: Conversion }
 
 pub fn Linked.on_reference(self) -> [Equivalent] { @stages[@stages.size - 1].equivalents }

@@ -9,7 +9,7 @@ import ./screening { Pair }
 import ./tables { Results, Table }
 
 pub fn write(plan: Plan, results: Results) -> Text {
-  gaps = Map.of(results.tables, table => (table.paper, table.gap))
+  gaps = Map.of(results.tables, table => (table.paper, table.linked.gap))
   var sections = results.tables.map(table => describe_table(plan, table, gaps))
   connected = chains.connected_papers(plan.reference, plan.shared.map(question => question.papers))
   screened =
@@ -41,7 +41,7 @@ fn line(text: Str) -> Text { printf.replace_control_chars(text) + "\n" }
 // `gaps` has the gap of each linked paper's own link.
 fn describe_table(plan: Plan, table: Table, gaps: Map<Size, Hundredths>) -> Text {
   describe_chain(plan, table)
-    + describe_whole_gap(table.chain, gaps)
+    + describe_whole_gap(table.linked.chain, gaps)
     + describe_uncrossed(plan, table)
     + describe_rulings(table)
 }
@@ -49,9 +49,9 @@ fn describe_table(plan: Plan, table: Table, gaps: Map<Size, Hundredths>) -> Text
 // Only the first hop is described, since the rest are under their own papers.
 fn describe_chain(plan: Plan, table: Table) -> Text {
   name = plan.papers[table.paper].name
-  first = table.chain.first() else return line("{name}: the reference")
-  route = table.chain.map(hop => plan.papers[hop.target].name).join(" -> ")
-  line("{name} -> {route}") + describe_hop(plan, first, table.gap)
+  first = table.linked.chain.first() else return line("{name}: the reference")
+  route = table.linked.chain.map(hop => plan.papers[hop.target].name).join(" -> ")
+  line("{name} -> {route}") + describe_hop(plan, first, table.linked.gap)
 }
 
 // Each link leaves part of its gap unbalanced, so gaps that are too small for a caution can add up.

@@ -1,12 +1,8 @@
 // The finished tables, and the CSV file that holds them.
 import csv
-import ./barring { carries_drift, is_barred }
-import ./chains { Chain, is_chain }
-import ./linking {
-  Linked, Stage, are_stages, came_from_python, has_enough_candidates, is_measured, is_pythons_gap,
-  reports_last_stage, rests_on_kept,
-}
-import ./marks { Equivalent, Hundredths, Marks, show }
+import ./barring { carries_drift }
+import ./linking { Linked, is_sound, reports_last_stage }
+import ./marks { Equivalent, Marks, show }
 import ./plan { Plan }
 import ./scores { Scores }
 import ./screening { Pair, are_screened }
@@ -21,14 +17,8 @@ pub data Row {
   calculated: Marks? = none,   // the score that a ruling replaced, even with the same one
 }
 
-// The stages are kept so that claims can say where the rows came from.
-pub data Table {
-  paper: Size,
-  chain: Chain,
-  gap: Hundredths,  // how much stronger its group is than the next on its chain
-  rows: List<Row>,
-  stages: ProofOnly<List<Stage>>,
-}
+// `linked` says how the paper's scores were calculated, and `rows` what's published for them.
+pub data Table { paper: Size, linked: Linked, rows: List<Row> }
 
 pub data Results { pairs: List<Pair> = [], tables: List<Table> = [], unlinked: List<Size> = [] }
 
@@ -53,7 +43,7 @@ pub fn build(plan: Plan, scores: Scores) -> Results {
         if pair.makes_link
             and (table.paper == pair.first or table.paper == pair.second)
             and result.unlinked.has(other) {
-          carries_drift(result.pairs, other, pair.kept, table.chain)
+          carries_drift(result.pairs, other, pair.kept, table.linked.chain)
         }
       }
     }
@@ -62,19 +52,20 @@ pub fn build(plan: Plan, scores: Scores) -> Results {
   pairs = screening.screen_all(plan, scores)
   entries = linking.link_all(plan, scores, pairs)
   var results = Results { pairs }
-  for paper, entry in entries {
+  spec found = entries
+  for paper, entry in take entries {
     invariant every table in results.tables { keeps_the_rules(plan, scores, results.pairs, table) }
-    invariant every table in results.tables { entries[table.paper]?.chain == table.chain }
-    invariant every at in 0..entries.size {
-      results.unlinked.has(at) == (at < paper and entries[at] is none)
+    invariant every table in results.tables { found[table.paper]?.chain == table.linked.chain }
+    invariant every at in 0..found.size {
+      results.unlinked.has(at) == (at < paper and found[at] is none)
     }
 
-    invariant every at in 0..entries.size {
+    invariant every at in 0..found.size {
       results.tables.count(table => table.paper == at) + results.unlinked.count_of(at)
         == if at < paper { 1 } else { 0 }
     }
 
-    if entry is some(linked) {
+    if take entry is some(linked) {
       results.tables.push(table_of(plan, scores, paper, linked))
     } else {
       results.unlinked.push(paper)
@@ -86,17 +77,10 @@ pub fn build(plan: Plan, scores: Scores) -> Results {
 
 pub spec fn keeps_the_rules(plan: Plan, scores: Scores, pairs: [Pair], table: Table) -> Bool {
   table.paper < plan.papers.size
+    and is_sound(plan, scores, pairs, table.paper, table.linked)
     and never_falls(table.rows)
     and is_on_scale(plan, table.rows)
     and follows_rulings(plan, table.paper, table.rows)
-    and is_chain(plan, table.paper, table.chain)
-    and not is_barred(pairs, table.chain)
-    and (every hop in table.chain { is_measured(plan, scores, hop) })
-    and (every hop in table.chain { has_enough_candidates(plan, scores, hop) })
-    and (every hop in table.chain { rests_on_kept(pairs, hop) })
-    and are_stages(plan, table.paper, table.chain, table.stages)
-    and came_from_python(scores, table.chain, table.stages)
-    and is_pythons_gap(scores, table.chain, table.gap)
     and shows_its_stages(plan, scores, table)
     and points_out_thin_scores(plan, table.rows)
 }
@@ -135,11 +119,11 @@ spec fn follows_rulings(plan: Plan, paper: Size, rows: [Row]) -> Bool {
 
 // Each raw score has a row, with its worth at the last stage and its support along the way.
 spec fn shows_its_stages(plan: Plan, scores: Scores, table: Table) -> Bool {
-  last = table.stages.last() else return false
+  last = table.linked.stages.last() else return false
   table.rows.size == last.equivalents.size and every at, row in table.rows {
     row.raw.units == at * plan.papers[table.paper].step.units
       and row.equivalent == last.equivalents[at]
-      and is_support(plan, scores, table.stages, at, row.support)
+      and is_support(plan, scores, table.linked.stages, at, row.support)
   }
 }
 
@@ -154,14 +138,8 @@ spec fn points_out_thin_scores(plan: Plan, rows: [Row]) -> Bool {
   }
 }
 
-fn table_of(plan: Plan, scores: Scores, paper: Size, linked: Linked) -> Table {
-  claim if succeeds {
-    result.paper == paper
-      and result.chain == linked.chain
-      and result.gap == linked.gap
-      and result.stages == linked.stages
-  }
-
+fn table_of(plan: Plan, scores: Scores, paper: Size, take linked: Linked) -> Table {
+  claim if succeeds { result.paper == paper and result.linked == linked }
   claim if succeeds {
     never_falls(result.rows)
       and follows_rulings(plan, paper, result.rows)
@@ -173,7 +151,7 @@ fn table_of(plan: Plan, scores: Scores, paper: Size, linked: Linked) -> Table {
   }
 
   rows = rows_of(plan, paper, linked, support.along_chain(plan, scores, linked.stages))
-  Table { paper, chain: linked.chain, gap: linked.gap, rows, stages: proof_only(linked.stages) }
+  Table { paper, linked, rows }
 }
 
 fn rows_of(plan: Plan, paper: Size, linked: Linked, counts: [Size]) -> List<Row> {

@@ -1,5 +1,5 @@
 // Builds the conversion table of every paper that can be linked to the reference.
-import ./barring { carries_drift, is_barred }
+import ./barring { is_barred }
 import ./chains { Chain, Hop, is_chain }
 import ./conversion { Conversion }
 import ./equating { Equating, Link }
@@ -7,7 +7,7 @@ import ./evidence { Summary, describes, has_pythons_correlation, head_count, sum
 import ./marks { Equivalent, Hundredths, as_equivalent }
 import ./methods { choose }
 import ./plan { Plan, have_common_question }
-import ./routing
+import ./routing { leaves_out_only_barred }
 import ./scores { Scores }
 import ./screening { Pair, are_screened }
 
@@ -28,21 +28,12 @@ pub fn link_all(plan: Plan, scores: Scores, pairs: [Pair]) -> List<Linked?> {
   proved require are_screened(plan, scores, pairs)
 
   claim if succeeds {
-    result.size == plan.papers.size and result[plan.reference] is not none
+    leaves_out_only_barred(plan, pairs, result.map(entry => entry?.chain))
   }
 
   claim if succeeds {
     every paper, entry in result {
       if entry is some(linked) { is_sound(plan, scores, pairs, paper, linked) }
-    }
-  }
-
-  claim if succeeds {
-    every pair in pairs {
-      if pair.makes_link {
-        is_not_missed(pairs, result, pair.first, pair.second, pair.kept)
-          and is_not_missed(pairs, result, pair.second, pair.first, pair.kept)
-      }
     }
   }
 
@@ -62,23 +53,6 @@ pub fn link_all(plan: Plan, scores: Scores, pairs: [Pair]) -> List<Linked?> {
   }
 
   entries
-}
-
-// If the paper is left out and its neighbor isn't, the way through that neighbor is barred.
-spec fn is_not_missed(
-  pairs: [Pair],
-  entries: [Linked?],
-  paper: Size,
-  neighbor: Size,
-  questions: [Size],
-) -> Bool {
-  paper < entries.size
-    and neighbor < entries.size
-    and if entries[paper] is none and entries[neighbor] is some(linked) {
-      carries_drift(pairs, paper, questions, linked.chain)
-    } else {
-      true
-    }
 }
 
 // The paper has a real chain, and a table that reports what its scores are worth at the end of it.

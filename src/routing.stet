@@ -23,6 +23,17 @@ spec fn could_join(
     and not carries_drift(pairs, paper, questions, rest)
 }
 
+// The reference has its chain. Any other paper only lacks one if it's barred from going through
+// each neighbor that has one.
+pub spec fn leaves_out_only_barred(plan: Plan, pairs: [Pair], chains: [Chain?]) -> Bool {
+  chains.size == plan.papers.size and chains[plan.reference] is not none and every pair in pairs {
+    if pair.makes_link {
+      not could_join(pairs, chains, pair.first, pair.second, pair.kept)
+        and not could_join(pairs, chains, pair.second, pair.first, pair.kept)
+    }
+  }
+}
+
 spec fn is_on_offer(pairs: [Pair], chains: [Chain?], hop: Hop) -> Bool {
   could_join(pairs, chains, hop.source, hop.target, hop.questions)
 }
@@ -52,7 +63,7 @@ pub fn find(plan: Plan, pairs: [Pair], hops: [Hop]) -> List<Chain?> {
     if found is some(chain) { is_chain(plan, paper, chain) and not is_barred(pairs, chain) }
   }
 
-  // A paper is only left out if every chain that its neighbors offer is barred.
+  // Given a hop each way for every link, these two make `leaves_out_only_barred`.
   claim result[plan.reference] is not none
   claim every hop in hops { not is_on_offer(pairs, result, hop) }
 

@@ -1,9 +1,10 @@
 // The finished tables, and the CSV file that holds them.
 import csv
-import ./barring { carries_drift }
+import ./chains { Chain }
 import ./linking { Linked, is_sound, reports_last_stage }
 import ./marks { Equivalent, Marks, show }
 import ./plan { Plan }
+import ./routing { leaves_out_only_barred }
 import ./scores { Scores }
 import ./screening { Pair, are_screened }
 import ./support { is_support, lies_near }
@@ -35,18 +36,8 @@ pub fn build(plan: Plan, scores: Scores) -> Results {
     }
   }
 
-  // A paper is only left out if it's barred from going through each neighbor that has a table.
   claim if succeeds {
-    not result.unlinked.has(plan.reference) and every pair in result.pairs {
-      every table in result.tables {
-        other = if table.paper == pair.first { pair.second } else { pair.first }
-        if pair.makes_link
-            and (table.paper == pair.first or table.paper == pair.second)
-            and result.unlinked.has(other) {
-          carries_drift(result.pairs, other, pair.kept, table.linked.chain)
-        }
-      }
-    }
+    leaves_out_only_barred(plan, result.pairs, chains_of(plan, result.tables))
   }
 
   pairs = screening.screen_all(plan, scores)
@@ -73,6 +64,12 @@ pub fn build(plan: Plan, scores: Scores) -> Results {
   }
 
   results
+}
+
+// Each paper's chain, or none if it has no table.
+spec fn chains_of(plan: Plan, tables: [Table]) -> [Chain?] {
+  range_list(0, plan.papers.size)
+    .map(paper => tables.first_where(table => table.paper == paper)?.linked.chain)
 }
 
 pub spec fn keeps_the_rules(plan: Plan, scores: Scores, pairs: [Pair], table: Table) -> Bool {

@@ -28,32 +28,13 @@ pub spec fn is_chain(plan: Plan, paper: Size, hops: [Hop]) -> Bool {
   }
 }
 
-// No tie holds both one of these papers and one of the rest.
+// A tie lists some papers that are joined to each other, as those of a shared question are. This
+// says that none holds both one of `side` and one of the rest.
 pub spec fn is_cut_off(ties: [List<Size>], side: Set<Size>) -> Bool {
   every tie in ties {
     every a in tie {
       every b in tie { side.has(a) == side.has(b) }
     }
-  }
-}
-
-// Returns the papers from which ties lead to the reference. Each tie lists some papers that are
-// joined to each other, as those of a shared question are.
-pub fn connected_papers(reference: Size, ties: [List<Size>]) -> Set<Size> {
-  // They're the fewest papers that include the reference and are cut off from the rest.
-  claim result.has(reference) and is_cut_off(ties, result)
-  claim every side: Set<Size> {
-    if side.has(reference) and is_cut_off(ties, side) { side.has_all(result) }
-  }
-
-  var reached = Set<Size>()
-  reached.add(reference)
-  loop {
-    bridge = ties.first_where(tie => {
-      tie.any(paper => reached.has(paper)) and tie.any(paper => not reached.has(paper))
-    }) else return reached
-
-    reached.extend(bridge)
   }
 }
 

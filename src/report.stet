@@ -7,26 +7,12 @@ import ./methods { Method, Shortfall, are_unlike }
 import ./plan { Cutoff, Plan }
 import ./screening { Pair }
 import ./tables { Results, Table }
+import ./unlinked { Unlinked }
 
 pub fn write(plan: Plan, results: Results) -> Text {
   gaps = Map.of(results.tables, table => (table.paper, table.linked.gap))
   var sections = results.tables.map(table => describe_table(plan, table, gaps))
-  connected = chains.connected_papers(plan.reference, plan.shared.map(question => question.papers))
-  screened =
-    chains.connected_papers(plan.reference, results.pairs.map(pair => [pair.first, pair.second]))
-  for paper in results.unlinked {
-    reason = if screened.has(paper) {
-      "The questions that would link it have leaked or drifted."
-    } else if connected.has(paper) {
-      minimum = plan.min_candidates.with_noun("candidate")
-      "Every chain to the reference has a paper with fewer than {minimum}."
-    } else {
-      "No chain of shared questions leads to the reference."
-    }
-
-    sections.push(line("{plan.papers[paper].name}: NOT LINKED. {reason}"))
-  }
-
+  for left_out in results.unlinked { sections.push(describe_unlinked(plan, left_out)) }
   for pair in results.pairs {
     if pair.leaked.is_empty() and pair.drifts.is_empty() { continue }
     sections.push(describe_set_aside(plan, pair))
@@ -128,6 +114,17 @@ fn describe_need(method: Method, shortfall: Shortfall) -> Text {
     :weak_correlation => "a correlation of {method.correlation}"
     :little_overlap => "an overlap of {method.overlap}%"
   }
+}
+
+fn describe_unlinked(plan: Plan, left_out: Unlinked) -> Text {
+  minimum = plan.min_candidates.with_noun("candidate")
+  reason: Text = match left_out.reason {
+    :leaks_or_drift => "The questions that would link it have leaked or drifted."
+    :small_groups => "Every chain to the reference has a paper with fewer than {minimum}."
+    :nothing_shared => "No chain of shared questions leads to the reference."
+  }
+
+  line("{plan.papers[left_out.paper].name}: NOT LINKED. {reason}")
 }
 
 fn describe_set_aside(plan: Plan, pair: Pair) -> Text {

@@ -4,6 +4,7 @@ import ./methods { Evidence }
 import ./plan { Paper }
 import ./samples { four_papers, like_groups, scored }
 import ./scores { Candidate, Scores }
+import ./unlinked { Reason }
 
 test "thin scores are listed for every cutoff and every paper" {
   cutoffs: List<Cutoff> = [Cutoff { name: "High", score: 8.5 }, Cutoff { name: "Pass", score: 5 }]
@@ -102,7 +103,8 @@ test "a chain has a caution exactly when its gaps add up to over a quarter" (lea
 test "a paper's name can't forge a line of the report" {
   var exam = four_papers([])
   exam.papers[1] = Paper { name: "B\nC", max: 10 }
-  expect write(exam, Results { unlinked: [1] }).lines()[0].contains("NOT LINKED")
+  results = Results { unlinked: [Unlinked { paper: 1, reason: each(Reason.all) }] }
+  expect write(exam, results).lines()[0].contains("NOT LINKED")
 }
 
 test "a question's name can't forge a line of the report" {

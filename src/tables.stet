@@ -8,6 +8,7 @@ import ./routing { leaves_out_only_barred }
 import ./scores { Scores }
 import ./screening { Pair, are_screened }
 import ./support { is_support, lies_near }
+import ./unlinked { Unlinked }
 
 pub data Row {
   raw: Marks,
@@ -21,7 +22,7 @@ pub data Row {
 // `linked` says how the paper's scores were calculated, and `rows` what's published for them.
 pub data Table { paper: Size, linked: Linked, rows: List<Row> }
 
-pub data Results { pairs: List<Pair> = [], tables: List<Table> = [], unlinked: List<Size> = [] }
+pub data Results { pairs: List<Pair> = [], tables: List<Table> = [], unlinked: List<Unlinked> = [] }
 
 pub fn build(plan: Plan, scores: Scores) -> Results {
   claim if succeeds { are_screened(plan, scores, result.pairs) }
@@ -32,7 +33,9 @@ pub fn build(plan: Plan, scores: Scores) -> Results {
   // Each paper has one table, or else is listed as unlinked.
   claim if succeeds {
     every paper in 0..plan.papers.size {
-      result.tables.count(table => table.paper == paper) + result.unlinked.count_of(paper) == 1
+      result.tables.count(table => table.paper == paper)
+          + result.unlinked.count(entry => entry.paper == paper)
+        == 1
     }
   }
 
@@ -42,28 +45,26 @@ pub fn build(plan: Plan, scores: Scores) -> Results {
 
   pairs = screening.screen_all(plan, scores)
   entries = linking.link_all(plan, scores, pairs)
-  var results = Results { pairs }
+  var tables = List<Table>(), left_out = List<Size>()
   spec found = entries
   for paper, entry in take entries {
-    invariant every table in results.tables { keeps_the_rules(plan, scores, results.pairs, table) }
-    invariant every table in results.tables { found[table.paper]?.chain == table.linked.chain }
-    invariant every at in 0..found.size {
-      results.unlinked.has(at) == (at < paper and found[at] is none)
-    }
+    invariant every table in tables { keeps_the_rules(plan, scores, pairs, table) }
+    invariant every table in tables { found[table.paper]?.chain == table.linked.chain }
+    invariant every at in 0..found.size { left_out.has(at) == (at < paper and found[at] is none) }
 
     invariant every at in 0..found.size {
-      results.tables.count(table => table.paper == at) + results.unlinked.count_of(at)
+      tables.count(table => table.paper == at) + left_out.count_of(at)
         == if at < paper { 1 } else { 0 }
     }
 
     if take entry is some(linked) {
-      results.tables.push(table_of(plan, scores, paper, linked))
+      tables.push(table_of(plan, scores, paper, linked))
     } else {
-      results.unlinked.push(paper)
+      left_out.push(paper)
     }
   }
 
-  results
+  Results { pairs, tables, unlinked: unlinked.explain(plan, pairs, left_out) }
 }
 
 // Each paper's chain, or none if it has no table.

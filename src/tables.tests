@@ -9,7 +9,7 @@ test "a thin score names every cutoff that it's near" {
   ]
   exam = Plan { ..four_papers([[0, 2]]), cutoffs }
   results = build(exam, like_groups(exam, [(0, 7, 30), (1, 0, 1), (2, 6, 40), (3, 0, 1)]))
-  expect results.unlinked == [1, 3]
+  expect results.unlinked.map(left_out => left_out.paper) == [1, 3]
   expect to_csv(exam, results.tables[1..]) == """
     \u{feff}paper,raw,reported,equivalent,support,thin_near
     C,0,1,1,0,Low

@@ -1,4 +1,5 @@
-import ./methods { Method, are_unlike, choose }
+import ./cautions { are_unlike }
+import ./methods { Method, choose }
 import ./samples { group }
 
 fn ample() -> Group { group(10, [(2, 0, 500), (8, 2, 500)]) }

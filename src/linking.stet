@@ -14,10 +14,14 @@ import ./screening { Pair, are_screened }
 // What each of a paper's raw scores is worth on one paper of its chain.
 pub data Stage { paper: Size, equivalents: List<Equivalent> }
 
-// `stages` begins with the paper itself and ends with the reference. `gap` is how much stronger
-// the paper's group is than the next on its chain, and is zero for the reference.
-// `conversion` is as calculated, before any rulings.
-pub data Linked { chain: Chain, gap: Hundredths, stages: List<Stage>, conversion: Conversion }
+// How a paper's scores reach the reference. The reference's own has no hops, and gaps of zero.
+pub data Linked {
+  chain: Chain,
+  gap: Hundredths,            // how much stronger its group is than the next on its chain
+  chain_gap: Hundredths = 0,  // the gaps of all its links, which `add_up_gaps` fills in
+  stages: List<Stage>,        // from the paper itself to the reference
+  conversion: Conversion,     // as calculated, before any rulings
+}
 
 pub fn Linked.on_reference(self) -> [Equivalent] { @stages[@stages.size - 1].equivalents }
 
@@ -52,7 +56,19 @@ pub fn link_all(plan: Plan, scores: Scores, pairs: [Pair]) -> List<Linked?> {
     entries.push(if way is some(chain) { link(plan, scores, paper, chain) } else { none })
   }
 
+  add_up_gaps(edit entries)
   entries
+}
+
+// A chain goes on along its neighbor's own, so each of its hops is the first of some paper's.
+fn add_up_gaps(edit entries: [Linked?]) {
+  gaps = entries.map(entry => entry?.gap)
+  for edit entry in entries {
+    if edit entry is some(linked) {
+      linked.chain_gap =
+        linked.chain.sum(hop => gaps[hop.source] else panic("a chain's papers are linked"))
+    }
+  }
 }
 
 // The paper has a real chain, and a table that reports what its scores are worth at the end of it.

@@ -12,13 +12,6 @@ pub data Evidence {
   overlap: Percent,          // of the candidates, whose shared score the other group has too
 }
 
-// The shared questions are too few, or tell too little about the totals, to show who's stronger.
-pub fn Evidence.is_weak(self) -> Bool { @shared < 10 or @correlation < 0.5 }
-
-// Shared questions show only part of a gap in ability, so no method can fully balance such groups.
-// The gap is between their mean shared scores, in standard deviations.
-pub fn are_unlike(gap: Hundredths) -> Bool { gap.abs() > 0.25 }
-
 // From the simplest up, with the least evidence that will do. The mean method is the last resort.
 pub table Method | candidates: Size | shared: Percent | correlation: Correlation
     | overlap: Percent {

@@ -1,17 +1,18 @@
-// What the staff read before they publish: how each paper was linked, and what to look at.
+// What the staff read before they publish: how each paper was linked, and what to look at. This
+// module only words the results, and decides nothing.
 import printf
 import unicode
+import ./cautions { Caution }
 import ./chains { Hop }
-import ./marks { Hundredths, show }
-import ./methods { Method, Shortfall, are_unlike }
+import ./marks { show }
+import ./methods { Method, Shortfall }
 import ./plan { Cutoff, Plan }
 import ./screening { Pair }
 import ./tables { Results, Table }
 import ./unlinked { Unlinked }
 
 pub fn write(plan: Plan, results: Results) -> Text {
-  gaps = Map.of(results.tables, table => (table.paper, table.linked.gap))
-  var sections = results.tables.map(table => describe_table(plan, table, gaps))
+  var sections = results.tables.map(table => describe_table(plan, table))
   for left_out in results.unlinked { sections.push(describe_unlinked(plan, left_out)) }
   for pair in results.pairs {
     if pair.leaked.is_empty() and pair.drifts.is_empty() { continue }
@@ -24,11 +25,9 @@ pub fn write(plan: Plan, results: Results) -> Text {
 
 fn line(text: Str) -> Text { printf.replace_control_chars(text) + "\n" }
 
-// `gaps` has the gap of each linked paper's own link.
-fn describe_table(plan: Plan, table: Table, gaps: Map<Size, Hundredths>) -> Text {
+fn describe_table(plan: Plan, table: Table) -> Text {
   describe_chain(plan, table)
-    + describe_whole_gap(table.linked.chain, gaps)
-    + describe_uncrossed(plan, table)
+    + table.cautions.map(caution => describe_caution(caution)).join("")
     + describe_rulings(table)
 }
 
@@ -37,47 +36,10 @@ fn describe_chain(plan: Plan, table: Table) -> Text {
   name = plan.papers[table.paper].name
   first = table.linked.chain.first() else return line("{name}: the reference")
   route = table.linked.chain.map(hop => plan.papers[hop.target].name).join(" -> ")
-  line("{name} -> {route}") + describe_hop(plan, first, table.linked.gap)
+  line("{name} -> {route}") + describe_hop(plan, first)
 }
 
-// Each link leaves part of its gap unbalanced, so gaps that are too small for a caution can add up.
-fn describe_whole_gap(chain: [Hop], gaps: Map<Size, Hundredths>) -> Text {
-  whole = chain.sum(hop => gaps.get(hop.source) else panic("a chain's papers have tables"))
-  if chain.size < 2 or not are_unlike(whole) { return "" }
-  difference = "{whole.abs()} standard deviations {if whole > 0 { "stronger" } else { "weaker" }}"
-  line("  Caution: over its whole chain, this group is {difference} than the reference's.")
-}
-
-// A table that lies wholly on one side of a cutoff may have no score near it. It decides that
-// cutoff for the whole sitting, however thin its support, so it mustn't pass in silence.
-fn describe_uncrossed(plan: Plan, table: Table) -> Text {
-  var text = ""
-  for cutoff in plan.cutoffs {
-    reaching = table.rows.count(row => row.reported >= cutoff.score)
-    if reaching == 0 {
-      text += line("  Caution: even full marks on this paper miss {title(cutoff)}.")
-    } else if reaching == table.rows.size and cutoff.score > plan.scale.min {
-      text += line("  Caution: even a zero on this paper reaches {title(cutoff)}.")
-    }
-  }
-
-  text
-}
-
-fn describe_rulings(table: Table) -> Text {
-  var text = ""
-  for row in table.rows {
-    calculated = row.calculated else continue
-    ruling = "{show(row.raw)} reports as {show(row.reported)}"
-    text += line("  Ruling: {ruling} (calculated: {show(calculated)}).")
-  }
-
-  text
-}
-
-fn title(cutoff: Cutoff) -> Text { "{cutoff.name} ({show(cutoff.score)})" }
-
-fn describe_hop(plan: Plan, hop: Hop, gap: Hundredths) -> Text {
+fn describe_hop(plan: Plan, hop: Hop) -> Text {
   evidence = hop.evidence
   figures = [
     evidence.candidates.with_noun("candidate"),
@@ -93,17 +55,6 @@ fn describe_hop(plan: Plan, hop: Hop, gap: Hundredths) -> Text {
     text += line("  The {richer.name} method would need {needs.join(" and ")}.")
   }
 
-  if evidence.is_weak() {
-    text += line("  Caution: the shared questions say too little to balance these groups.")
-  }
-
-  if are_unlike(gap) {
-    text += line(
-      "  Caution: the groups are {gap.abs()} standard deviations apart on the shared questions,"
-    )
-    text += line("  so the stronger group's scores may come out too low beside the weaker group's.")
-  }
-
   text
 }
 
@@ -115,6 +66,36 @@ fn describe_need(method: Method, shortfall: Shortfall) -> Text {
     :little_overlap => "an overlap of {method.overlap}%"
   }
 }
+
+fn describe_caution(caution: Caution) -> Text {
+  match caution {
+    :weak_link => line("  Caution: the shared questions say too little to balance these groups.")
+    :unlike_groups(gap) => {
+      apart = "{gap.abs()} standard deviations apart"
+      line("  Caution: the groups are {apart} on the shared questions,")
+        + line("  so the stronger group's scores may come out too low beside the weaker group's.")
+    }
+    :unlike_chain(gap) => {
+      difference = "{gap.abs()} standard deviations {if gap > 0 { "stronger" } else { "weaker" }}"
+      line("  Caution: over its whole chain, this group is {difference} than the reference's.")
+    }
+    :always_missed(cutoff) => line("  Caution: even full marks on this paper miss {title(cutoff)}.")
+    :always_reached(cutoff) => line("  Caution: even a zero on this paper reaches {title(cutoff)}.")
+  }
+}
+
+fn describe_rulings(table: Table) -> Text {
+  var text = ""
+  for row in table.rows {
+    calculated = row.calculated else continue
+    ruling = "{show(row.raw)} reports as {show(row.reported)}"
+    text += line("  Ruling: {ruling} (calculated: {show(calculated)}).")
+  }
+
+  text
+}
+
+fn title(cutoff: Cutoff) -> Text { "{cutoff.name} ({show(cutoff.score)})" }
 
 fn describe_unlinked(plan: Plan, left_out: Unlinked) -> Text {
   minimum = plan.min_candidates.with_noun("candidate")

@@ -1,5 +1,7 @@
+import ./conversion { Conversion }
 import ./drift { Drift }
-import ./marks { Marks }
+import ./linking { Linked }
+import ./marks { Hundredths, Marks }
 import ./methods { Evidence }
 import ./plan { Paper }
 import ./samples { four_papers, like_groups, scored }
@@ -38,10 +40,19 @@ test "a paper's section has its whole route, and describes its own link" {
     """
 }
 
+// Returns the lines below the route, in the section of a paper whose chain is just this hop.
+fn lines_about(hop: Hop, gap: Hundredths) -> List<Text> {
+  exam = four_papers([])
+  conversion = Conversion.of([], 10, exam.scale) else panic("no scores are out of order")
+  linked = Linked { chain: [hop], gap, chain_gap: gap, stages: [], conversion }
+  table = Table { paper: hop.source, linked, rows: [], cautions: cautions.about_chain(linked) }
+  describe_table(exam, table).lines()[1..].map(shown => "{shown}")
+}
+
 test "a link says all that the next method would need" {
   evidence = Evidence { candidates: 1200, shared: 19, correlation: 0.69, overlap: 94 }
   hop = Hop { source: 1, target: 3, questions: [], target_candidates: 1200, evidence }
-  expect describe_hop(four_papers([]), hop, 0.25).lines() == [
+  expect lines_about(hop, 0.25) == [
     "  Linked to D by the linear method.",
     "  Evidence: 1,200 candidates, 19% of marks shared, correlation 0.69, overlap 94%.",
     "  The percentile method would need 20% of marks shared and a correlation of 0.70 and an overlap of 95%.",
@@ -58,7 +69,7 @@ test "a link has a caution exactly when it's weak, however large or alike its gr
 
   hop = Hop { source: 1, target: 0, questions: [], target_candidates: 1_000_000, evidence }
   caution = "  Caution: the shared questions say too little to balance these groups."
-  expect describe_hop(four_papers([]), hop, each(0, 3)).lines().find(caution)
+  expect lines_about(hop, each(0, 3)).find(caution)
     == if evidence.shared < 10 or evidence.correlation < 0.5 { 3 } else { none }
 }
 
@@ -132,8 +143,8 @@ test "a cutoff that nobody can miss is pointed out, unless it's the bottom of th
   ]
   exam = Plan { ..four_papers([[0, 1]]), cutoffs }
   results = tables.build(exam, like_groups(exam, [(0, 7, 1), (1, 2, 1), (2, 0, 1), (3, 0, 1)]))
-  expect describe_uncrossed(exam, results.tables[1])
-    == "  Caution: even a zero on this paper reaches Pass (5).\n"
+  expect describe_table(exam, results.tables[1]).lines().filter(shown => shown.contains("even"))
+    == ["  Caution: even a zero on this paper reaches Pass (5)."]
 }
 
 test "the reference's rulings can put a cutoff beyond either end of its table" {
@@ -145,7 +156,7 @@ test "the reference's rulings can put a cutoff beyond either end of its table" {
   }
 
   results = tables.build(exam, like_groups(exam, [(0, 5, 1), (1, 5, 1), (2, 5, 1), (3, 5, 1)]))
-  expect describe_table(exam, results.tables[0], Map()) == """
+  expect describe_table(exam, results.tables[0]) == """
     A: the reference
       Caution: even a zero on this paper reaches Floor (0.5).
       Caution: even full marks on this paper miss Top (10).

@@ -1,5 +1,6 @@
 // The finished tables, and the CSV file that holds them.
 import csv
+import ./cautions { Caution, about_chain, about_cutoffs }
 import ./chains { Chain }
 import ./linking { Linked, is_sound, reports_last_stage }
 import ./marks { Equivalent, Marks, show }
@@ -20,7 +21,7 @@ pub data Row {
 }
 
 // `linked` says how the paper's scores were calculated, and `rows` what's published for them.
-pub data Table { paper: Size, linked: Linked, rows: List<Row> }
+pub data Table { paper: Size, linked: Linked, rows: List<Row>, cautions: List<Caution> }
 
 pub data Results { pairs: List<Pair> = [], tables: List<Table> = [], unlinked: List<Unlinked> = [] }
 
@@ -149,7 +150,9 @@ fn table_of(plan: Plan, scores: Scores, paper: Size, take linked: Linked) -> Tab
   }
 
   rows = rows_of(plan, paper, linked, support.along_chain(plan, scores, linked.stages))
-  Table { paper, linked, rows }
+  (lowest, highest) = (rows[0].reported, rows[rows.size - 1].reported)
+  cautions = about_chain(linked) + about_cutoffs(plan, lowest, highest)
+  Table { paper, linked, rows, cautions }
 }
 
 fn rows_of(plan: Plan, paper: Size, linked: Linked, counts: [Size]) -> List<Row> {

@@ -39,12 +39,12 @@ pub spec fn is_cut_off(ties: [List<Size>], side: Set<Size>) -> Bool {
 }
 
 // However the papers are split in two, if no question is on both sides then no chain crosses over.
-pub proof fn chains_never_cross_a_gap(plan: Plan, side: Set<Size>, paper: Size, hops: [Hop]) {
+pub proof fn chains_never_cross_a_split(plan: Plan, side: Set<Size>, paper: Size, hops: [Hop]) {
   require is_chain(plan, paper, hops)
   require is_cut_off(plan.shared.map(question => question.papers), side)
   claim side.has(paper) == side.has(plan.reference)
 
   if hops.size > 0 {
-    chains_never_cross_a_gap(plan, side, hops[0].target, hops[1..])
+    chains_never_cross_a_split(plan, side, hops[0].target, hops[1..])
   }
 }

@@ -95,39 +95,39 @@ def match_means_and_spreads(link):
     return lambda score: target_mean + stretch * (score - source_mean)
 
 
-def shared_bands(link):
-    """Maps each shared score to the nearest one that both groups have, or the lower of two."""
+def shared_pools(link):
+    """Maps each shared score to its pool: the nearest score that both groups have, or the lower of two."""
     source = {tally.shared for tally in link.source.tallies}
     target = {tally.shared for tally in link.target.tallies}
     common = sorted(source & target)
 
     def nearest(score):
         above = bisect_right(common, score)
-        return min(common[max(above - 1, 0):above + 1], key=lambda band: abs(band - score))
+        return min(common[max(above - 1, 0):above + 1], key=lambda pool: abs(pool - score))
 
     return {score: nearest(score) for score in source | target}
 
 
-def band_sizes(tallies, bands):
+def pool_sizes(tallies, pools):
     sizes = Counter()
     for tally in tallies:
-        sizes[bands[tally.shared]] += tally.candidates
+        sizes[pools[tally.shared]] += tally.candidates
     return sizes
 
 
-def balanced_shares(group, everyone, bands):
+def balanced_shares(group, everyone, pools):
     """Estimates the share of everyone who'd get each raw score, by frequency estimation.
 
-    The group's candidates in each band stand in for everyone in that band.
+    The group's candidates in each pool stand in for everyone in that pool.
     """
-    own = band_sizes(group.tallies, bands)
+    own = pool_sizes(group.tallies, pools)
 
     # With one denominator the sums are of integers, which is much quicker than adding fractions.
     denominator = lcm(*own.values())
-    weight = {band: everyone[band] * denominator // size for band, size in own.items()}
+    weight = {pool: everyone[pool] * denominator // size for pool, size in own.items()}
     counts = [0] * score_count(group.paper)
     for tally in group.tallies:
-        counts[int(tally.total / group.paper.step)] += tally.candidates * weight[bands[tally.shared]]
+        counts[int(tally.total / group.paper.step)] += tally.candidates * weight[pools[tally.shared]]
     whole = sum(counts)
     return [Fraction(count, whole) for count in counts]
 
@@ -165,10 +165,10 @@ class Distribution:
 
 def match_ranks(link):
     """Returns the function that takes a score to the target's score of the same percentile rank."""
-    bands = shared_bands(link)
-    everyone = band_sizes([*link.source.tallies, *link.target.tallies], bands)
-    source = Distribution(link.source.paper, balanced_shares(link.source, everyone, bands))
-    target = Distribution(link.target.paper, balanced_shares(link.target, everyone, bands))
+    pools = shared_pools(link)
+    everyone = pool_sizes([*link.source.tallies, *link.target.tallies], pools)
+    source = Distribution(link.source.paper, balanced_shares(link.source, everyone, pools))
+    target = Distribution(link.target.paper, balanced_shares(link.target, everyone, pools))
     stretch = length_ratio(link)
     return lambda score: target.score(source.rank(score), near=stretch * score)
 

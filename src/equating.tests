@@ -97,7 +97,7 @@ test "percentile ranks are matched as in a table worked by hand" {
 }
 
 test "a candidate whose shared score the other group lacks still counts" {
-  // The last joins the band at 1, so the source's ranks are 25, 62.5 and 87.5.
+  // The last joins the pool at 1, so the source's ranks are 25, 62.5 and 87.5.
   source = group(4, [(1, 0, 2), (2, 1, 1), (3, 2, 1)])
   target = group(4, [(1, 0, 2), (3, 1, 2)])
   expect convert(:percentile, source, target) == [0, 1, 2.75, 3.25, 4]
@@ -105,10 +105,10 @@ test "a candidate whose shared score the other group lacks still counts" {
 
 test "a shared score that one group lacks joins the nearest that both have, or the lower of two" {
   cases: List<(Marks, Marks)> = [(0, 1), (1.9, 1), (2, 1), (2.1, 3), (4, 3)]
-  (odd, band) = cases[each(0..5)]
+  (odd, pool) = cases[each(0..5)]
   full = group(8, [(3, 1, 4), (7, 3, 1)])
   uneven = group(8, [(2, 1, 2), (4, odd, 1), (6, 3, 2)])
-  pooled = group(8, [(2, 1, 2), (4, band, 1), (6, 3, 2)])
+  pooled = group(8, [(2, 1, 2), (4, pool, 1), (6, 3, 2)])
   expect convert(:percentile, uneven, full) == convert(:percentile, pooled, full)
   expect convert(:percentile, full, uneven) == convert(:percentile, full, pooled)
 }

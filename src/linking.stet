@@ -42,7 +42,7 @@ pub fn link_all(plan: Plan, scores: Scores, pairs: [Pair]) -> List<Linked?> {
   }
 
   for at, paper in plan.papers {
-    if scores.by_total(at).sum() == 0 { fail LinkingError.no_candidates(paper.name) }
+    if scores.candidates(at) == 0 { fail LinkingError.no_candidates(paper.name) }
   }
 
   found = routing.find(plan, pairs, possible_hops(plan, scores, pairs))
@@ -169,7 +169,7 @@ pub spec fn reports_last_stage(plan: Plan, linked: Linked) -> Bool {
 }
 
 // If the pair makes a link, there's a hop each way between its papers.
-spec fn covers(hops: [Hop], pair: Pair) -> Bool {
+spec fn has_hops_for(hops: [Hop], pair: Pair) -> Bool {
   if pair.makes_link {
     (any hop in hops { hop.source == pair.first and hop.target == pair.second })
       and (any hop in hops { hop.source == pair.second and hop.target == pair.first })
@@ -193,7 +193,7 @@ fn possible_hops(plan: Plan, scores: Scores, pairs: [Pair]) -> List<Hop> {
   }
 
   claim if succeeds {
-    every pair in pairs { covers(result, pair) }
+    every pair in pairs { has_hops_for(result, pair) }
   }
 
   summaries = summarize_all(scores, pairs)

@@ -10,7 +10,9 @@ pub type DriftLimit = Int where 1 <= it <= 100, "must be from 1 to 100"
 
 // A paper's raw scores run from 0 to `max`, in steps of `step`.
 pub data Paper { name: Name, max: PositiveMarks, step: PositiveMarks = 1 }
-  where max.units % step.units == 0, "max must be a whole number of steps"
+  where has_whole_steps(max, step)
+
+fn has_whole_steps(max: PositiveMarks, step: PositiveMarks) -> Bool { max.units % step.units == 0 }
 
 // A question, or a block of them, that's on each of `papers` and counts toward its total.
 pub data Question { name: Name, max: PositiveMarks, papers: List<Size>, leaked_on: List<Size> = [] }
@@ -50,12 +52,13 @@ data WrittenPlan is Json {
   max_drift: DriftLimit = 10,
 }
 
+// A `Paper` with its rulings. Its steps are tested here, so that the refusal says which it is.
 data WrittenPaper {
   name: Name,
   max: PositiveMarks,
   step: PositiveMarks = 1,
   rulings: List<WrittenRuling> = [],
-} where max.units % step.units == 0, "max must be a whole number of steps"
+} where has_whole_steps(max, step), "max must be a whole number of steps"
 
 data WrittenRuling { raw: Marks, reported: Marks }
 
@@ -102,6 +105,16 @@ pub fn Plan.common_questions(self, a: Size, b: Size) -> List<Size> {
   }
 
   common
+}
+
+// Returns the shared questions that are on this paper, in the plan's order.
+pub fn Plan.questions_on(self, paper: Size) -> List<Size> {
+  var own = List<Size>()
+  for at, question in @shared {
+    if question.is_on(paper) { own.push(at) }
+  }
+
+  own
 }
 
 // What the questions are worth, in hundredths of a mark.
@@ -189,7 +202,7 @@ fn check_distinct(things: Str, names: [Name]) {
 
 fn Plan.check_marks(self) {
   for at, paper in @papers {
-    if @marks_of(@common_questions(at, at)) > paper.max {
+    if @marks_of(@questions_on(at)) > paper.max {
       fail InvalidPlan {
         message: "the shared questions of \"{paper.name}\" exceed its {show(paper.max)} marks",
       }

@@ -38,11 +38,7 @@ pub fn Scores.new(plan: Plan) -> Scores {
 
 fn empty_sitting(plan: Plan, at: Size) -> Sitting {
   paper = plan.papers[at]
-  Sitting {
-    paper,
-    by_total: List.filled(paper.score_count(), 0),
-    questions: plan.common_questions(at, at),
-  }
+  Sitting { paper, by_total: List.filled(paper.score_count(), 0), questions: plan.questions_on(at) }
 }
 
 pub fn Scores.add(edit self, candidate: Candidate) {

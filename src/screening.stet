@@ -54,7 +54,7 @@ pub spec fn are_screened(plan: Plan, scores: Scores, pairs: [Pair]) -> Bool {
     needs_screening(plan, scores, pair.first, pair.second) and is_screened(plan, pair)
   })
     and (every a in 0..plan.papers.size {
-      every b in a + 1..plan.papers.size { covers(plan, scores, pairs, a, b) }
+      every b in a + 1..plan.papers.size { is_listed_if_needed(plan, scores, pairs, a, b) }
     })
     and are_in_order(pairs)
 }
@@ -65,7 +65,7 @@ spec fn are_in_order(pairs: [Pair]) -> Bool {
   }
 }
 
-spec fn covers(plan: Plan, scores: Scores, pairs: [Pair], a: Size, b: Size) -> Bool {
+spec fn is_listed_if_needed(plan: Plan, scores: Scores, pairs: [Pair], a: Size, b: Size) -> Bool {
   not needs_screening(plan, scores, a, b)
     or any pair in pairs { pair.first == a and pair.second == b }
 }
@@ -85,7 +85,7 @@ pub fn screen_all(plan: Plan, scores: Scores) -> List<Pair> {
     }
 
     invariant every a in 0..first {
-      every b in a + 1..plan.papers.size { covers(plan, scores, pairs, a, b) }
+      every b in a + 1..plan.papers.size { is_listed_if_needed(plan, scores, pairs, a, b) }
     }
 
     invariant are_in_order(pairs) and every pair in pairs { pair.first < first }
@@ -96,10 +96,10 @@ pub fn screen_all(plan: Plan, scores: Scores) -> List<Pair> {
       }
 
       invariant every a in 0..first {
-        every b in a + 1..plan.papers.size { covers(plan, scores, pairs, a, b) }
+        every b in a + 1..plan.papers.size { is_listed_if_needed(plan, scores, pairs, a, b) }
       }
 
-      invariant every b in first + 1..second { covers(plan, scores, pairs, first, b) }
+      invariant every b in first + 1..second { is_listed_if_needed(plan, scores, pairs, first, b) }
       invariant are_in_order(pairs) and every pair in pairs { comes_before(pair, first, second) }
 
       if not plan.shared.any(question => question.is_on(first) and question.is_on(second)) {

@@ -86,9 +86,9 @@ proof fn close_scores_are_a_run(
 
 // The score reports within the cutoff's margin, or is the last to miss it or the first to reach it.
 pub spec fn lies_near(plan: Plan, cutoff: Cutoff, reported: [Marks], raw: Int) -> Bool {
-  gap = (reported[raw].units - cutoff.score.units).abs()
-  (cutoff.margin is some(given) and gap <= given.units)
-    or (cutoff.margin is none and 20 * gap <= plan.scale.max.units - plan.scale.min.units)
+  distance = (reported[raw].units - cutoff.score.units).abs()
+  (cutoff.margin is some(given) and distance <= given.units)
+    or (cutoff.margin is none and 20 * distance <= plan.scale.max.units - plan.scale.min.units)
     or (raw + 1 < reported.size and reported[raw] < cutoff.score <= reported[raw + 1])
     or (raw > 0 and reported[raw - 1] < cutoff.score <= reported[raw])
 }

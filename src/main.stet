@@ -1,6 +1,8 @@
 // equate PLAN SCORES... --out FILE
 //
 // Reads the files, saves the tables and prints a report. No other module touches a file.
+part out_file
+
 import cli
 import glue
 import io
@@ -12,6 +14,7 @@ import ./plan { Plan }
 import ./report
 import ./score_file
 import ./scores { Scores }
+import ./table_file
 import ./tables { Results }
 
 const exit_failed = 1
@@ -83,25 +86,6 @@ fn describe_fall(fall: OutOfOrder) -> Text {
     + "and {show(fall.above.raw)} as {show(fall.above.reported)}"
 }
 
-// These lead to an ordinary file if the shell sends the stream there, but they never replace it.
-const streams: List<Text> = [
-  "/dev/stdout", "/dev/stderr", "/dev/fd/1", "/dev/fd/2", "/proc/self/fd/1", "/proc/self/fd/2",
-]
-
-// Fails if saving there would destroy anything but earlier tables.
-fn check_replaceable(out: cli.File) {
-  if streams.has("{out}") or io.stat(out.path())?.kind != :file { return }
-
-  var start: [u8; 32] = [0; 32]
-  size = io.open(out.path()).read_at(0, edit start) catch e {
-    fail Failure { message: "--out would overwrite {out}, which can't be checked: {e}" }
-  }
-
-  if size > 0 and not tables.has_header(start[..size]) {
-    fail Failure { message: "--out would overwrite {out}, which doesn't hold earlier tables" }
-  }
-}
-
 // Bytes that have added a candidate are never counted again, whichever file they come from.
 claim before score_file.read_into(_, _, text) {
   every score_file.read_into(_, _, earlier) returned candidates {
@@ -118,7 +102,7 @@ claim before tables.build(exam, counted) {
 }
 
 // The CSV and the report are written from just what `tables.build` returned.
-claim before tables.to_csv(exam, shown) {
+claim before table_file.to_csv(exam, shown) {
   any tables.build(given, _) returned built { given == exam and built.tables == shown }
 }
 
@@ -150,19 +134,11 @@ fn run(options: Options) -> u8 {
     }
   }
 
-  out = options.out.path()
-  if io.is_same_file(options.plan.path(), out)
-      or options.scores.any(file => io.is_same_file(file.path(), out)) {
-    fail Failure { message: "--out would overwrite {options.out}, which is an input" }
-  }
-
-  // This comes first, since the scores that were meant as an input may be missed below.
-  check_replaceable(options.out)
+  // This comes first, since scores that were given as --out by mistake would be missed below.
+  check_out(options)
   exam = read_plan(options.plan)
   results = build_tables(exam, read_scores(exam, options.scores))
-  sheet = tables.to_csv(exam, results.tables)
-  check_replaceable(options.out)  // Something else may have been saved there meanwhile.
-  io.save_or_print(out, add => add(sheet))
+  save_tables(options, table_file.to_csv(exam, results.tables))
   io.write_stdout(report.write(exam, results))
   if results.unlinked.is_empty() { return 0 }
   complain(exit_unlinked, "{results.unlinked.size.with_noun("paper")} couldn't be linked")

@@ -1,9 +1,8 @@
-// The finished tables, and the CSV file that holds them.
-import csv
+// Builds the finished tables, with their rulings, support and cautions.
 import ./cautions { Caution, about_chain, about_cutoffs }
 import ./chains { Chain }
 import ./linking { Linked, is_sound, reports_last_stage }
-import ./marks { Equivalent, Marks, show }
+import ./marks { Equivalent, Marks }
 import ./plan { Plan }
 import ./routing { leaves_out_only_barred }
 import ./scores { Scores }
@@ -212,28 +211,4 @@ fn flag(edit rows: [Row], thin: [Size], cutoff: Size) {
   }
 
   for at in thin { rows[at].thin_near.push(cutoff) }
-}
-
-pub fn to_csv(plan: Plan, tables: [Table]) -> Text {
-  var sheet = csv.Writer.for_people(',', line_ending: :lf)
-  sheet.write_row(["paper", "raw", "reported", "equivalent", "support", "thin_near"])
-  for table in tables {
-    for row in table.rows {
-      sheet.write_row([
-        plan.papers[table.paper].name,
-        show(row.raw),
-        show(row.reported),
-        row.equivalent.text().without_trailing_zeros(),
-        "{row.support}",
-        row.thin_near.map(cutoff => plan.cutoffs[cutoff].name).join(" / "),
-      ])
-    }
-  }
-
-  "\u{feff}" + sheet.take_text()  // Without this mark, Excel garbles Vietnamese names.
-}
-
-// Whether a file begins as `to_csv`'s text does. A spreadsheet may have dropped the mark.
-pub fn has_header(start: [u8]) -> Bool {
-  (start.strip_prefix("\u{feff}") else start).starts_with("paper,raw,reported")
 }

@@ -1,5 +1,6 @@
-import ./plan { Cutoff, Paper }
+import ./plan { Cutoff }
 import ./samples { four_papers, like_groups, scored }
+import ./table_file { to_csv }
 
 test "a thin score names every cutoff that it's near" {
   cutoffs: List<Cutoff> = [
@@ -40,14 +41,6 @@ test "a score that's worth far more than a middle paper's full marks is thin" {
   ])
   expect build(exam, sat).tables[2].rows[8]
     == Row { raw: 8, reported: 8, equivalent: 8, support: 0, thin_near: [0] }
-}
-
-test "a name can't run as a formula, or spill into the next column" {
-  var exam = four_papers([])
-  exam.papers[0] = Paper { name: "=A1", max: 10 }
-  exam.cutoffs = [Cutoff { name: "Pass, barely", score: 0 }]
-  results = build(exam, like_groups(exam, [(0, 5, 1), (1, 5, 1), (2, 5, 1), (3, 5, 1)]))
-  expect to_csv(exam, results.tables).lines()[1] == `"'=A1","0","0","0","0","Pass, barely"`
 }
 
 test "a ruling changes only its own row's score, and what's near a cutoff on its own paper" {

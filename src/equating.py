@@ -96,7 +96,7 @@ def match_means_and_spreads(link):
 
 
 def shared_pools(link):
-    """Maps each shared score to its pool: the nearest score that both groups have, or the lower of two."""
+    """Maps each shared score to its pool: the nearest that both groups have, or the lower of two."""
     source = {tally.shared for tally in link.source.tallies}
     target = {tally.shared for tally in link.target.tallies}
     common = sorted(source & target)

@@ -26,12 +26,34 @@ None.
 9. Saving never destroys a file that holds anything but earlier tables, as README.md defines those.
 
 ## Other rules
+
+Input
+- Marks run from 0 to 100,000, with at most two decimals. In a CSV, 1.200 is refused, since it may
+  mean 1200. `min_candidates`, `min_support` and `max_drift` have no decimal point, so 10.0 is refused.
+- Names match whatever their case, the spaces around them or the encoding of their accents.
+- `leaked_on` may be empty, or name a paper twice. A paper's rulings may name a raw score only once.
+- One bad row refuses the whole run. That includes a blank for a question that was on the paper, and
+  a total that's impossible with its shared scores. An empty line is skipped, and so is a row with a
+  blank cell for every column. Equal rows are all counted.
+- A column that isn't in the plan, a paper with no candidates, a file that's given twice and an
+  output that's also an input are refused.
+
+Drift
+- A candidate's shared score is the sum of the pair's questions that are left, where a block counts as
+  one question. A question's drift is the difference between the papers' average marks on it, averaged
+  over the shared scores that both have, as a percentage of its `max`. Each score's weight is
+  a × b ÷ (a + b), where a and b count its candidates. Luck is 150% ÷ √(the weights' sum).
+- The question with the largest drift either way, or the plan's first of equals, is judged with nothing
+  rounded. If it's set aside, the rest are measured again, until too little is left for a link.
+
+Links and chains
 - Of the chains that rule 3 allows, a paper takes the one whose simplest method is richest, then the
   shortest, then the one whose smallest group is largest, then the one whose first link has the larger
   share of marks, and then more candidates. The order of the plan's papers breaks a tie. The smallest
   group leaves out the paper's own, may be the reference's, and counts as 100 if it's larger. A neighbor
   never changes its own chain to make way for another paper.
-- A link balances both of its groups to the two together, so the larger group counts for more.
+- A link's evidence is the lower of its two papers' figures, rounded down. It balances both of its groups
+  to the two together, so the larger group counts for more.
 - For percentile ranks, a shared score that only one group has is pooled with the nearest that both
   have. The distributions aren't smoothed. Where nobody scored, a range of scores has one rank, and
   the one with the nearest share of full marks is used.
@@ -41,27 +63,26 @@ None.
 - An equivalent beyond the reference's range becomes the nearer end. It's rounded to six places, and
   then to the scale, where a tie goes up. In the middle of a chain nothing is cut off, so a score
   that's well beyond a middle paper's range has no support.
-- The gap between two groups is rounded up to a hundredth of a standard deviation.
-- The reference's own scores can be thin too, and its rulings can earn it a caution about a cutoff.
+
+Rulings
+- A ruling leaves its row's equivalent and support as calculated. What's near a cutoff, and the cautions
+  about cutoffs, go by the published scores. The reference can have rulings and thin scores too.
 - A table's order is judged with all of its paper's rulings in place, and a refusal names the lowest
   two scores that are out of order. A paper with no table has no order to break, but each of its
   rulings must still be valid.
-- `min_candidates`, `min_support` and `max_drift` are written without a decimal point, so 10.0 is
-  refused. The report writes counts with commas, as in "fewer than 1,000 candidates".
-- `leaked_on` may be empty, or name a paper twice.
-- The report's sections on what's set aside go by their first paper and then their second, so A and D
-  come before B and C. Each has the known leaks in the plan's order, and then the drifts in the order
-  found. A drift is shown as it was measured then, rounded up to a whole percent.
+
+Output
+- The gap between two groups is rounded up to a hundredth of a standard deviation. A chain of two or more
+  links adds up the rounded gaps, each plus if the group farther from the reference did better.
+- A paper's section of the report has its link's cautions, its chain's, those about cutoffs, and then its
+  rulings from the lowest raw score up, even one that agrees with the calculation. A cutoff at the bottom
+  of the scale has no caution. No caution changes a chain, a table or the exit code.
+- Each pair with anything set aside has a section, even if no chain uses it. They go by their first paper
+  and then their second. Each has the known leaks in the plan's order, and then the drifts in the order
+  found, each as it was measured then and rounded up to a whole percent.
 - A paper's NOT LINKED line blames leaks or drift exactly when it would have had a chain with nothing
   set aside.
-- Marks run from 0 to 100,000, with at most two decimals. In a CSV, 1.200 is refused, since it may
-  mean 1200.
-- Names match whatever their case, the spaces around them or the encoding of their accents.
-- One bad row refuses the whole run. That includes a blank for a question that was on the paper, and
-  a total that's impossible with its shared scores. An empty line is skipped, and so is a row with a
-  blank cell for every column.
-- A column that isn't in the plan, a paper with no candidates, a file that's given twice and an
-  output that's also an input are refused.
+- The report writes counts with commas, as in "fewer than 1,000 candidates".
 - `--out` refuses a file that it can't read, and one with a byte-order mark and nothing else. Standard
   output and error count as devices under their names in /dev and /proc/self/fd. Any other link goes by
   the file that it leads to.

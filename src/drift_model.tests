@@ -1,4 +1,4 @@
-// A slow, plain version of README.md's rule for drift. It calls none of the program's code.
+// A slow, plain version of NOTES.md's rule for drift. It calls none of the program's code.
 import big { Integer }
 
 // Candidates with the same marks on each of the plan's questions.

@@ -1,4 +1,4 @@
-// A generated exam, the files that staff would write for it, and what README.md says of it.
+// A generated exam, the files that staff would write for it, and what the rules say of it.
 // It calls none of the program's code, so that it can't share a mistake.
 import /src/drift_model { Answers }
 import /src/marks { Hundredths }

@@ -57,6 +57,10 @@ pub fn link_all(plan: Plan, scores: Scores, pairs: [Pair]) -> List<Linked?> {
   }
 
   add_up_gaps(edit entries)
+
+  // The chains are still those that were found, so what `routing.find` claims holds of them.
+  prove leaves_out_only_barred(plan, pairs, found)
+  prove entries.map(entry => entry?.chain) == found
   entries
 }
 

@@ -1,4 +1,5 @@
 // Decides what the staff are warned of about a table. No caution changes a chain or a score.
+import ./chains { Hop }
 import ./linking { Linked }
 import ./marks { Hundredths, Marks }
 import ./methods { Correlation, Evidence, Percent }
@@ -26,19 +27,27 @@ fn is_weak(evidence: Evidence) -> Bool {
 // The gap is between their mean shared scores, in standard deviations.
 pub fn are_unlike(gap: Hundredths) -> Bool { gap.abs() > 0.25 }
 
-// Only the first link is judged by itself, since the rest are under their own papers.
-pub fn about_chain(linked: Linked) -> List<Caution> {
-  first = linked.chain.first() else return []
-  var found = List<Caution>()
-  if is_weak(first.evidence) { found.push(:weak_link) }
-  if are_unlike(linked.gap) { found.push(:unlike_groups(linked.gap)) }
+// Returns the cautions about each paper's chain, given what `linking.link_all` returned.
+pub fn about_chains(entries: [Linked?]) -> List<List<Caution>> {
+  entries.map(entry => {
+    linked = entry else return []
+    first = linked.chain.first() else return []
 
-  // Each link leaves part of its gap unbalanced, so gaps too small for a caution can add up.
-  if linked.chain.size > 1 and are_unlike(linked.chain_gap) {
-    found.push(:unlike_chain(linked.chain_gap))
-  }
+    // Only the first link is judged by itself, since the rest are under their own papers.
+    var found = List<Caution>()
+    if is_weak(first.evidence) { found.push(:weak_link) }
+    if are_unlike(linked.gap) { found.push(:unlike_groups(linked.gap)) }
 
-  found
+    // Each link leaves part of its gap unbalanced, so gaps too small for a caution can add up.
+    whole = whole_gap(entries, linked.chain)
+    if linked.chain.size > 1 and are_unlike(whole) { found.push(:unlike_chain(whole)) }
+    found
+  })
+}
+
+// A chain goes on along its neighbor's own, so each hop is its source's first, and has that gap.
+fn whole_gap(entries: [Linked?], chain: [Hop]) -> Hundredths {
+  chain.sum(hop => entries[hop.source]?.gap else panic("a chain's papers are linked"))
 }
 
 // A table that lies wholly on one side of a cutoff may have no score near it. It decides that

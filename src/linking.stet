@@ -14,13 +14,12 @@ import ./screening { Pair, are_screened }
 // What each of a paper's raw scores is worth on one paper of its chain.
 pub data Stage { paper: Size, equivalents: List<Equivalent> }
 
-// How a paper's scores reach the reference. The reference's own has no hops, and gaps of zero.
+// How a paper's scores reach the reference. The reference's own has no hops, and a gap of zero.
 pub data Linked {
   chain: Chain,
-  gap: Hundredths,            // how much stronger its group is than the next on its chain
-  chain_gap: Hundredths = 0,  // the gaps of all its links, which `add_up_gaps` fills in
-  stages: List<Stage>,        // from the paper itself to the reference
-  conversion: Conversion,     // as calculated, before any rulings
+  gap: Hundredths,         // how much stronger its group is than the next on its chain
+  stages: List<Stage>,     // from the paper itself to the reference
+  conversion: Conversion,  // as calculated, before any rulings
 }
 
 pub fn Linked.on_reference(self) -> [Equivalent] { @stages[@stages.size - 1].equivalents }
@@ -53,26 +52,19 @@ pub fn link_all(plan: Plan, scores: Scores, pairs: [Pair]) -> List<Linked?> {
       if entry is some(linked) { is_sound(plan, scores, pairs, at, linked) }
     }
 
-    entries.push(if way is some(chain) { link(plan, scores, paper, chain) } else { none })
+    if way is some(chain) {
+      linked = link(plan, scores, paper, chain)
+      prove is_sound(plan, scores, pairs, paper, linked)
+      entries.push(linked)
+    } else {
+      entries.push(none)
+    }
   }
-
-  add_up_gaps(edit entries)
 
   // The chains are still those that were found, so what `routing.find` claims holds of them.
   prove leaves_out_only_barred(plan, pairs, found)
   prove entries.map(entry => entry?.chain) == found
   entries
-}
-
-// A chain goes on along its neighbor's own, so each of its hops is the first of some paper's.
-fn add_up_gaps(edit entries: [Linked?]) {
-  gaps = entries.map(entry => entry?.gap)
-  for edit entry in entries {
-    if edit entry is some(linked) {
-      linked.chain_gap =
-        linked.chain.sum(hop => gaps[hop.source] else panic("a chain's papers are linked"))
-    }
-  }
 }
 
 // The paper has a real chain, and a table that reports what its scores are worth at the end of it.
@@ -95,7 +87,7 @@ pub spec fn is_sound(
 }
 
 // The hop's evidence is that of the candidates who sat its two papers, on its own questions.
-pub spec fn is_measured(plan: Plan, scores: Scores, hop: Hop) -> Bool {
+spec fn is_measured(plan: Plan, scores: Scores, hop: Hop) -> Bool {
   source = scores.group(hop.source, hop.questions)
   target = scores.group(hop.target, hop.questions)
   describes(hop.evidence, source, target, plan.units_of(hop.questions))
@@ -103,13 +95,13 @@ pub spec fn is_measured(plan: Plan, scores: Scores, hop: Hop) -> Bool {
     and hop.target_candidates == head_count(target)
 }
 
-pub spec fn has_enough_candidates(plan: Plan, scores: Scores, hop: Hop) -> Bool {
+spec fn has_enough_candidates(plan: Plan, scores: Scores, hop: Hop) -> Bool {
   head_count(scores.group(hop.source, hop.questions)) >= plan.min_candidates
     and head_count(scores.group(hop.target, hop.questions)) >= plan.min_candidates
 }
 
 // The hop joins a pair that makes a link, and uses just the questions that the pair kept.
-pub spec fn rests_on_kept(pairs: [Pair], hop: Hop) -> Bool {
+spec fn rests_on_kept(pairs: [Pair], hop: Hop) -> Bool {
   any pair in pairs {
     pair.first == min(hop.source, hop.target)
       and pair.second == max(hop.source, hop.target)
@@ -119,7 +111,7 @@ pub spec fn rests_on_kept(pairs: [Pair], hop: Hop) -> Bool {
 }
 
 // There's a stage for each paper of the chain, and the first has all of the paper's raw scores.
-pub spec fn are_stages(plan: Plan, paper: Size, chain: [Hop], stages: [Stage]) -> Bool {
+spec fn are_stages(plan: Plan, paper: Size, chain: [Hop], stages: [Stage]) -> Bool {
   own = plan.papers[paper]
   stages.size == chain.size + 1
     and stages[0].paper == paper
@@ -129,7 +121,7 @@ pub spec fn are_stages(plan: Plan, paper: Size, chain: [Hop], stages: [Stage]) -
 }
 
 // The later stages are Python's answer when it was asked to follow this very chain.
-pub spec fn came_from_python(scores: Scores, chain: [Hop], stages: [Stage]) -> Bool {
+spec fn came_from_python(scores: Scores, chain: [Hop], stages: [Stage]) -> Bool {
   chain.size == 0
     or any Equating.follow(links) returned answer {
       links.size == chain.size
@@ -142,7 +134,7 @@ pub spec fn came_from_python(scores: Scores, chain: [Hop], stages: [Stage]) -> B
 }
 
 // The gap is Python's answer for the two groups of the chain's first link.
-pub spec fn is_pythons_gap(scores: Scores, chain: [Hop], gap: Hundredths) -> Bool {
+spec fn is_pythons_gap(scores: Scores, chain: [Hop], gap: Hundredths) -> Bool {
   if chain.first() is some(hop) {
     any Equating.gap(source, target) returned found {
       source == scores.group(hop.source, hop.questions)

@@ -40,12 +40,12 @@ test "a paper's section has its whole route, and describes its own link" {
     """
 }
 
-// Returns the lines below the route, in the section of a paper whose chain is just this hop.
+// Returns the lines below the route, in paper B's section, if its chain is just this hop.
 fn lines_about(hop: Hop, gap: Hundredths) -> List<Text> {
   exam = four_papers([])
   conversion = Conversion.of([], 10, exam.scale) else panic("no scores are out of order")
-  linked = Linked { chain: [hop], gap, chain_gap: gap, stages: [], conversion }
-  table = Table { paper: hop.source, linked, rows: [], cautions: cautions.about_chain(linked) }
+  linked = Linked { chain: [hop], gap, stages: [], conversion }
+  table = Table { paper: 1, linked, rows: [], cautions: cautions.about_chains([none, linked])[1] }
   describe_table(exam, table).lines()[1..].map(shown => "{shown}")
 }
 

@@ -1,5 +1,5 @@
 // Builds the finished tables, with their rulings, support and cautions.
-import ./cautions { Caution, about_chain, about_cutoffs }
+import ./cautions { Caution, about_chains, about_cutoffs }
 import ./chains { Chain }
 import ./linking { Linked, is_sound, reports_last_stage }
 import ./marks { Equivalent, Marks }
@@ -45,6 +45,7 @@ pub fn build(plan: Plan, scores: Scores) -> Results {
 
   pairs = screening.screen_all(plan, scores)
   entries = linking.link_all(plan, scores, pairs)
+  chain_cautions = about_chains(entries)
   var tables = List<Table>(), left_out = List<Size>()
   spec found = entries
   for paper, entry in take entries {
@@ -58,7 +59,7 @@ pub fn build(plan: Plan, scores: Scores) -> Results {
     }
 
     if take entry is some(linked) {
-      tables.push(table_of(plan, scores, paper, linked))
+      tables.push(table_of(plan, scores, paper, linked, chain_cautions[paper]))
     } else {
       left_out.push(paper)
     }
@@ -136,7 +137,13 @@ spec fn points_out_thin_scores(plan: Plan, rows: [Row]) -> Bool {
   }
 }
 
-fn table_of(plan: Plan, scores: Scores, paper: Size, take linked: Linked) -> Table {
+fn table_of(
+  plan: Plan,
+  scores: Scores,
+  paper: Size,
+  take linked: Linked,
+  chain_cautions: [Caution],
+) -> Table {
   claim if succeeds { result.paper == paper and result.linked == linked }
   claim if succeeds {
     never_falls(result.rows)
@@ -150,7 +157,7 @@ fn table_of(plan: Plan, scores: Scores, paper: Size, take linked: Linked) -> Tab
 
   rows = rows_of(plan, paper, linked, support.along_chain(plan, scores, linked.stages))
   (lowest, highest) = (rows[0].reported, rows[rows.size - 1].reported)
-  cautions = about_chain(linked) + about_cutoffs(plan, lowest, highest)
+  cautions = chain_cautions + about_cutoffs(plan, lowest, highest)
   Table { paper, linked, rows, cautions }
 }
 
